@@ -1,0 +1,14 @@
+// The names that the plant gives its ovens, runs and lots. They're compared exactly.
+
+// A name goes in a URL's path, where "." and ".." can't. A space at either end would split one lot
+// into two that look alike.
+pub type Name = Text
+  where 1 <= it.size <= 100, "must have 1 to 100 bytes",
+    it.trim() == it, "can't begin or end with a space",
+    not it.chars.any(c => c.is_unsafe_to_print()), "can't have control characters",
+    it != "." and it != "..", "can't be . or .."
+
+test "a name is short, printable and has no space at either end" {
+  expect Name.of(each("A", "L-2027/01 b", "Öfen", "x".repeat(100))) is not none
+  expect Name.of(each("", " A", "A ", "A\nB", ".", "..", "x".repeat(101))) is none
+}
