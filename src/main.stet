@@ -30,7 +30,7 @@ pub fn main() {
   http_config = http.Config {
     max_body: 65_536,
     staff_role: access.admin_role,
-    logged_params: ["oven"],
+    logged_params: ["oven", "id"],
   }
 
   // Check the settings first, since opening the data may upgrade it, and that can't be undone.

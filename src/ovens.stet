@@ -10,7 +10,20 @@ import ./names { Name }
 import ./state { database, Oven }
 
 pub fn add_routes(edit router: http.Router<Text>) {
+  router.read("GET /ovens", list)
+  router.write("DELETE /ovens/:oven/keys/:id", revoke_key)
   router.with(members.slow, group => group.write("POST /ovens/:oven/keys", add_key))
+}
+
+data OvenView { oven: Text, keys: List<api_keys.Key> }
+data OvenList is Json { ovens: List<OvenView> }
+
+fn list(_: Staff<Text>, request: Request) -> OvenList {
+  names = database.read(request, state => state.ovens.all().keys())
+  everyone = database.members()
+  OvenList {
+    ovens: names.map(oven => OvenView { oven, keys: api_keys.list(everyone, :team(oven)) }),
+  }
 }
 
 // A key outlasts the session that makes it, so this takes the admin's password.
@@ -31,4 +44,11 @@ fn add_key(admin: Staff<Text>, request: Request, oven: Name, new: NewKey) -> Res
     rights: :team(oven),
     prefix: "oven_",
   )
+}
+
+fn revoke_key(admin: Staff<Text>, request: Request, oven: Name, id: Str) -> Response {
+  database.write(request, admin, (_, tx) => {
+    api_keys.revoke(edit tx, :team(oven), id)
+    http.empty(204)
+  })
 }
