@@ -1,3 +1,22 @@
 // Who may do what.
+import error
+import server/api_keys
+import server/http
+import server/saved_state { Tx }
+import ./names { Name }
 
 pub const admin_role = 1
+
+// The caller used a key of this oven's.
+pub check Controller { pub readonly oven: Name }
+
+pub fn controller(tx: Tx, caller: http.SignedIn<Text>, oven: Name) -> Controller {
+  claim succeeds == (api_keys.team_of(tx.members, caller) == oven)
+  claim if succeeds { result.oven == oven }
+
+  if api_keys.team_of(tx.members, caller) != oven {
+    fail error.forbidden("this key belongs to another oven", code: "wrong_oven")
+  }
+
+  Controller { oven }
+}

@@ -11,11 +11,13 @@ import server/saved_state
 import ./access
 import ./accounts
 import ./ovens
+import ./runs
 import ./state { database }
 
 fn add_routes(edit router: http.Router<Text>) {
   accounts.add_routes(edit router)
   ovens.add_routes(edit router)
+  runs.add_routes(edit router)
   router.health("/healthz", () => true)
 }
 
@@ -30,7 +32,7 @@ pub fn main() {
   http_config = http.Config {
     max_body: 65_536,
     staff_role: access.admin_role,
-    logged_params: ["oven", "id"],
+    logged_params: ["oven", "run", "id"],
   }
 
   // Check the settings first, since opening the data may upgrade it, and that can't be undone.

@@ -1,4 +1,5 @@
 // Helpers for tests that run the real server on a simulated network, disk and clock.
+import json
 import server/scenarios { Reply, TestClient, anonymous, as_user }
 import ./main
 
@@ -13,4 +14,32 @@ pub fn log_in(name: Str) -> TestClient {
 
 pub fn new_key(admin: TestClient, oven: Str) -> Reply {
   admin.post("/ovens/{oven}/keys", `{"password":"admin password"}`)
+}
+
+pub fn controller(admin: TestClient, oven: Str) -> TestClient {
+  as_user(oven).with_header("authorization", "Bearer {new_key(admin, oven).text_at("key")}")
+}
+
+// One slot of a report, as JSON.
+pub fn slot(
+  number: Int,
+  lot: Str,
+  loaded: Int,
+  good: Int,
+  scrap: Int = 0,
+  rework: Int = 0,
+) -> Text {
+  json.object()
+    .put("slot", number)
+    .put("lot", lot)
+    .put("loaded", loaded)
+    .put("good", good)
+    .put("scrap", scrap)
+    .put("rework", rework)
+    .finish()
+}
+
+// Posts to the oven that the client is named for.
+pub fn report(oven: TestClient, run: Str, slots: [Text]) -> Reply {
+  oven.post("/ovens/{oven.name}/runs/{run}/slots", `{"slots":[` + slots.join(",") + "]}")
 }

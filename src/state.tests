@@ -17,3 +17,25 @@ test "only an admin adds an oven" {
   expect broken_rule(State {}, 1, add_oven) is none
   expect broken_rule(State {}, 0, add_oven) == "only an admin adds an oven"
 }
+
+const slot_id: SlotId = ("north", "r1", 1)
+
+fn outcome(lot: Name, good: slots.Count) -> Outcome {
+  Outcome { lot, loaded: 10, good, scrap: 0, rework: 0 }
+}
+
+fn add_slot(edit state: State) {
+  state.slots.insert(slot_id, SlotRecord { outcome: outcome("A", 9), reported_at: Moment.epoch() })
+}
+
+fn with_one_slot() -> State {
+  var state = State {}
+  add_slot(edit state)
+  state
+}
+
+test "what a controller reported is kept" {
+  expect broken_rule(State {}, 0, add_slot) is none
+  expect broken_rule(with_one_slot(), 1, state => state.slots.remove(slot_id))
+    == "what a controller reported is kept"
+}

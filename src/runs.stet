@@ -1,0 +1,86 @@
+// The routes for a run's slot records.
+import error
+import format
+import json { Json }
+import server/http { Request, Response, SignedIn }
+import server/verbs { Verbs }
+import ./access
+import ./names { Name }
+import ./paging
+import ./slots { Outcome, SlotId, SlotNumber, SlotRecord }
+import ./state { database }
+
+pub fn add_routes(edit router: http.Router<Text>) {
+  router.read("GET /ovens/:oven/runs/:run/slots", list)
+  router.with(
+    http.Options { caller_kinds: ["team_key"], max_body: 1 << 20, slow: :finish },
+    group => group.write("POST /ovens/:oven/runs/:run/slots", add_report),
+  )
+}
+
+data SlotReport { slot: SlotNumber, outcome: format.Flat<Outcome> }
+data RunReport is Json { slots: List<SlotReport> }
+data Receipt is Json { added: Int, repeated: Int }
+
+// All of the report's slots are saved, or none are.
+fn add_report(
+  caller: SignedIn<Text>,
+  request: Request,
+  oven: Name,
+  run: Name,
+  sent: RunReport,
+) -> Response {
+  error.check(
+    Set.of(sent.slots.map(item => item.slot)).size == sent.slots.size,
+    "a slot is listed twice",
+    code: "duplicate_slot",
+  )
+
+  database.write(request, caller, (state, tx) => {
+    controller = access.controller(tx, caller, oven)
+    var added = 0
+    for item in sent.slots {
+      if state.report(controller, run, item.slot, item.outcome.value, tx.now) { added += 1 }
+    }
+
+    status: u16 = if added > 0 { 201 } else { 200 }
+    http.json_of(status, Receipt { added, repeated: sent.slots.size - added })
+  })
+}
+
+data SlotView {
+  oven: Text,
+  run: Text,
+  slot: Int,
+  outcome: format.Flat<Outcome>,
+  reported_at: Moment,
+}
+
+fn slot_view(id: SlotId, record: SlotRecord) -> SlotView {
+  (oven, run, slot) = id
+  SlotView {
+    oven,
+    run,
+    slot,
+    outcome: format.Flat { value: record.outcome },
+    reported_at: record.reported_at,
+  }
+}
+
+data SlotPage { slots: List<SlotView>, next: Text? }
+SlotPage is Json { writes_null = true }
+
+fn list(
+  _: SignedIn<Text>,
+  request: Request,
+  oven: Name,
+  run: Name,
+  wanted: paging.Wanted,
+) -> SlotPage {
+  database.read(request, state => {
+    page = state.slots.all()
+      .under((oven, run))
+      .page(wanted.from, wanted.limit, (id, record) => slot_view(id, record))
+    SlotPage { slots: page.items, next: page.next }
+  })
+}

@@ -1,0 +1,17 @@
+// What is recorded about one slot of one oven run.
+import json { Json }
+import ./names { Name }
+
+pub type Count = Int where 0 <= it <= 1_000_000_000
+pub type SlotNumber = Int where 0 <= it <= 1_000_000
+
+// An oven, a run and a slot. Each oven names its own runs, so two ovens may use the same name.
+pub type SlotId = (Text, Text, Int)
+
+// What went into a slot, and how it came out.
+pub data Outcome { lot: Name, loaded: Count, good: Count, scrap: Count, rework: Count }
+  where good + scrap + rework <= loaded, "good, scrap and rework together can't exceed loaded"
+
+pub Outcome is Json
+
+pub data SlotRecord { outcome: Outcome, reported_at: Moment }
