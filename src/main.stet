@@ -10,6 +10,7 @@ import server/members
 import server/saved_state
 import ./access
 import ./accounts
+import ./lots
 import ./ovens
 import ./runs
 import ./state { database }
@@ -18,6 +19,7 @@ fn add_routes(edit router: http.Router<Text>) {
   accounts.add_routes(edit router)
   ovens.add_routes(edit router)
   runs.add_routes(edit router)
+  lots.add_routes(edit router)
   router.health("/healthz", () => true)
 }
 

@@ -9,9 +9,15 @@ import ./slots { Outcome, SlotId, SlotNumber, SlotRecord }
 // An oven is known from the time that it's first given a key.
 pub data Oven { added_at: Moment }
 
+pub data SlotIndexes { lot: store.Index<Text> }
+
+pub SlotIndexes is store.Indexes<SlotId, SlotRecord> {
+  fn add_keys(edit self, _id: SlotId, record: SlotRecord) { @lot.add(record.outcome.lot) }
+}
+
 pub type State {
   pub ovens: store.Table<Text, Oven> = store.Table(),
-  pub readonly slots: store.Table<SlotId, SlotRecord> = store.Table(),
+  pub readonly slots: store.Table<SlotId, SlotRecord, store.InMemory, SlotIndexes> = store.Table(),
 }
 
 pub State is store.Tables

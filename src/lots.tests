@@ -1,0 +1,31 @@
+import server/scenarios { anonymous }
+import ./plant { controller, log_in, report, slot, with_server }
+
+with scenarios
+
+test "a lot's yield covers its slots in every run and oven, and no other lot's" {
+  with_server(() => {
+    admin = log_in("admin")
+    (north, south) = (controller(admin, "north"), controller(admin, "south"))
+    _ = report(north, "r1", [slot(1, "A", 10, 9, 1), slot(2, "AB", 50, 0), slot(3, "A", 10, 10)])
+    _ = report(north, "r2", [slot(1, "A", 100, 50, 20, 25)])
+    _ = report(south, "r1", [slot(1, "A", 3, 2, 0, 1)])
+
+    // 71 of 123 is 57.723%. The average of the slots' yields would be about 77%.
+    expect anonymous()
+      .get("/lots/A")
+      .contains(
+        `"lot":"A","yield_bp":5772,"loaded":123,"good":71,"scrap":21,"rework":26,"runs":3,"slots":4`
+      )
+    expect anonymous().get("/lots/AB").int_at("yield_bp") == 0
+    expect anonymous().get("/lots/a").status() == 404
+  })
+}
+
+test "a lot with nothing loaded has no yield, and its name may have a slash" {
+  with_server(() => {
+    _ = report(controller(log_in("admin"), "north"), "r1", [slot(1, "27/01 A", 0, 0)])
+    expect anonymous().get("/lots/27%2F01%20A").json_at("yield_bp") == "null"
+    expect anonymous().get("/lots/" + "x".repeat(1000)).status() == 404
+  })
+}
