@@ -8,7 +8,5 @@ import ./summaries { Summary }
 pub fn add_routes(edit router: http.Router<Text>) { router.read("GET /lots/:lot*", show) }
 
 fn show(_: Anyone, request: Request, lot: WithSlashes) -> Summary {
-  summary = database.read(request, state => summaries.summarize(state, lot.text))
-  if summary.slots == 0 { fail error.not_found() }
-  summary
+  error.found(summaries.current(request, database.state(), lot.text))
 }

@@ -1,4 +1,4 @@
-import server/scenarios { anonymous }
+import server/scenarios { anonymous, day, wait }
 import ./plant { controller, log_in, report, slot, with_server }
 
 with scenarios
@@ -27,5 +27,26 @@ test "a lot with nothing loaded has no yield, and its name may have a slash" {
     _ = report(controller(log_in("admin"), "north"), "r1", [slot(1, "27/01 A", 0, 0)])
     expect anonymous().get("/lots/27%2F01%20A").json_at("yield_bp") == "null"
     expect anonymous().get("/lots/" + "x".repeat(1000)).status() == 404
+  })
+}
+
+test "a summary is kept until one of its own lot's records changes" {
+  with_server(() => {
+    (north, board) = (controller(log_in("admin"), "north"), anonymous())
+    _ = report(north, "r1", [slot(1, "A", 10, 9), slot(2, "B", 10, 9)])
+    (a, b) = (board.get("/lots/A"), board.get("/lots/B"))
+
+    // Neither time, a retry nor a refused report ends one.
+    wait(day * 40, jumps: 5)
+    expect report(north, "r1", [slot(1, "A", 10, 9)]).status() == 200
+    expect report(north, "r1", [slot(3, "A", 10, 0), slot(2, "B", 10, 0)]).status() == 409
+    expect board.get("/lots/A").body == a.body
+
+    _ = report(north, "r2", [slot(1, "A", 10, 1)])
+    changed = board.get("/lots/A")
+    expect changed.int_at("yield_bp") == 5000
+    expect changed.text_at("computed_at") > a.text_at("computed_at")
+    expect board.get("/lots/B").body == b.body
+    expect changed.header("cache-control") == "no-store"
   })
 }

@@ -35,6 +35,8 @@ pub fn main() {
     max_body: 65_536,
     staff_role: access.admin_role,
     logged_params: ["oven", "run", "id"],
+    // A browser or a proxy mustn't show a summary again after it has changed.
+    response_headers: [("cache-control", "no-store")],
   }
 
   // Check the settings first, since opening the data may upgrade it, and that can't be undone.

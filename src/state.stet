@@ -15,9 +15,15 @@ pub SlotIndexes is store.Indexes<SlotId, SlotRecord> {
   fn add_keys(edit self, _id: SlotId, record: SlotRecord) { @lot.add(record.outcome.lot) }
 }
 
+// `revision` is the State's when one of the lot's records last changed. It's never used again for
+// that lot, so it tells the lot's current summary from every earlier one.
+pub data Lot { revision: Int }
+
 pub type State {
   pub ovens: store.Table<Text, Oven> = store.Table(),
   pub readonly slots: store.Table<SlotId, SlotRecord, store.InMemory, SlotIndexes> = store.Table(),
+  pub readonly lots: store.Table<Text, Lot> = store.Table(),  // those that have a slot record
+  pub readonly revision: Int = 0,  // goes up with each change to a slot record
 }
 
 pub State is store.Tables
@@ -28,14 +34,40 @@ pub State is saved_state.Stored {
   keeps_members = true
 
   fn rules(before: State, after: State, edit tx: Tx) {
-    State { ovens, slots } = after  // A new table won't compile until it's listed here.
+    // A new table won't compile until it's listed here.
+    State { ovens, slots, lots, revision } = after
 
     by_admin = ovens.all_changes(before.ovens, (_, _, _) => tx.role >= access.admin_role)
     tx.guard_rule("only an admin adds an oven", by_admin)
 
     reports_stay = slots.all_old_rows(before.slots, _ => false)
     tx.guard_rule("what a controller reported is kept", reports_stay)
+
+    // Together, these two mean that a lot and a revision stand for one set of records for good,
+    // which is what the cache of summaries relies on.
+    only_forward = revision >= before.revision and lots.all_changes(before.lots, (_, _, lot) => {
+      lot is not some(changed) or before.revision < changed.revision <= revision
+    })
+
+    tx.guard_rule("a revision is never used again", only_forward)
+
+    summary_ends = slots.all_changes(before.slots, (_, old_record, new_record) => {
+      (old_record is not some(was) or after.is_revised_since(before.revision, was.outcome.lot))
+        and (new_record is not some(now)
+          or after.is_revised_since(before.revision, now.outcome.lot))
+    })
+
+    tx.guard_rule("a change to a record ends its lot's summary", summary_ends)
   }
+}
+
+fn State.is_revised_since(self, revision: Int, lot: Str) -> Bool {
+  @lots.get(lot) is some(row) and row.revision > revision
+}
+
+fn State.revise(edit self, lot: Str) {
+  @revision += 1
+  @lots.put(lot, Lot { revision: @revision })
 }
 
 // Returns false if the oven has reported just this before, as when it retries after a lost reply.
@@ -54,5 +86,6 @@ pub fn State.report(
   }
 
   @slots.insert(id, SlotRecord { outcome, reported_at: now })
+  @revise(outcome.lot)
   true
 }

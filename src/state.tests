@@ -26,6 +26,7 @@ fn outcome(lot: Name, good: slots.Count) -> Outcome {
 
 fn add_slot(edit state: State) {
   state.slots.insert(slot_id, SlotRecord { outcome: outcome("A", 9), reported_at: Moment.epoch() })
+  state.revise("A")
 }
 
 fn with_one_slot() -> State {
@@ -38,4 +39,22 @@ test "what a controller reported is kept" {
   expect broken_rule(State {}, 0, add_slot) is none
   expect broken_rule(with_one_slot(), 1, state => state.slots.remove(slot_id))
     == "what a controller reported is kept"
+}
+
+test "a revision is never used again" {
+  rule = "a revision is never used again"
+  expect broken_rule(with_one_slot(), 0, state => state.revise("A")) is none
+  expect broken_rule(with_one_slot(), 0, state => state.revision = 0) == rule
+  expect broken_rule(with_one_slot(), 0, state => state.lots.put("A", Lot { revision: each(0, 2) }))
+    == rule
+}
+
+test "a new record ends its lot's summary" {
+  broken = broken_rule(with_one_slot(), 0, state => {
+    record = SlotRecord { outcome: outcome(each("A", "B"), 9), reported_at: Moment.epoch() }
+    state.slots.insert(("north", "r1", 2), record)
+    state.revise("C")
+  })
+
+  expect broken == "a change to a record ends its lot's summary"
 }

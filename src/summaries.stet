@@ -1,5 +1,7 @@
-// Each lot's summary across all its runs.
+// Each lot's summary across all its runs, which is kept until one of its records changes.
 import json { Json }
+import server/cached
+import server/http
 import ./state { State }
 import ./yields { BasisPoints, Totals }
 
@@ -12,11 +14,26 @@ pub data Summary {
   rework: Int,
   runs: Int,
   slots: Int,
+  revision: Int,
+  computed_at: Moment,
 }
 
 pub Summary is Json { writes_null = true }
 
-pub fn summarize(state: State, lot: Str) -> Summary {
+data Question is Json { lot: Text, revision: Int }
+
+// Returns none if the lot has no records. An entry's key has the lot's revision, so a change ends
+// it by committing, and there's no later step that a crash or a race could skip. The revision and
+// the records have to come from the same `state`.
+pub fn current(request: http.Request, state: Frozen<State>, lot: Str) -> Summary? {
+  revision = try state.lots.get(lot)?.revision
+  cached.any_answer("lot_summaries", forever, Question { lot, revision }, () => {
+    now = Clock.now()
+    request.compute(() => summarize(state, lot, revision, now))
+  })
+}
+
+fn summarize(state: State, lot: Str, revision: Int, now: Moment) -> Summary {
   var totals = Totals {}, runs = Set<(Text, Text)>(), slots = 0
   for row in state.slots.all_with_key(it => it.lot, lot) {
     totals = totals.plus(row.value().outcome)
@@ -26,5 +43,16 @@ pub fn summarize(state: State, lot: Str) -> Summary {
   }
 
   Totals { loaded, good, scrap, rework } = totals
-  Summary { lot, yield_bp: totals.yield_bp(), loaded, good, scrap, rework, runs: runs.size, slots }
+  Summary {
+    lot,
+    yield_bp: totals.yield_bp(),
+    loaded,
+    good,
+    scrap,
+    rework,
+    runs: runs.size,
+    slots,
+    revision,
+    computed_at: now,
+  }
 }
