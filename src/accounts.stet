@@ -1,14 +1,23 @@
-// Logging in and out. Nobody signs up by themselves.
-import server/http { Anyone, NoLimit, Request, Response, SignedIn }
+// The accounts of inspectors and admins. Nobody signs up by themselves: an admin adds inspectors.
+import json { Json }
+import server/account
+import server/http { Anyone, NoLimit, Request, Response, SignedIn, Staff }
 import server/members
 import server/verbs { Verbs }
+import ./paging
 import ./state { database }
 
 pub fn add_routes(edit router: http.Router<Text>) {
   router.write("POST /logout", log_out)
+  router.read("GET /inspectors", list)
+  router.write("DELETE /inspectors/:id", remove)
 
-  // This hashes a password, so it gets a longer time limit.
-  router.with(members.slow, group => group.write("POST /login", log_in))
+  // These hash a password, so they get a longer time limit.
+  router.with(members.slow, group => {
+    group.write("POST /login", log_in)
+    group.write("POST /password", change_password)
+    group.write("POST /inspectors", add)
+  })
 }
 
 // server/members limits guessing itself.
@@ -18,4 +27,41 @@ fn log_in(_: Anyone<NoLimit>, request: Request) -> Response {
 
 fn log_out(caller: SignedIn<Text>, request: Request) -> Response {
   members.log_out(request, caller, database)
+}
+
+data PasswordChange is Json { password: account.Password, new_password: account.Password }
+
+fn change_password(caller: SignedIn<Text>, request: Request, change: PasswordChange) -> Response {
+  members.new_password(
+    request,
+    caller,
+    change.password,
+    change.new_password,
+    database,
+    (_, member) => member.to_response(),
+  )
+}
+
+data NewInspector is Json { name: Text, password: Text }
+
+fn add(admin: Staff<Text>, request: Request, new: NewInspector) -> Response {
+  password = members.hash_password(new.password, database)
+  database.write(request, admin, (_, tx) => {
+    members.add_account(edit tx, new.name, password, database).to_member().to_response(201)
+  })
+}
+
+data InspectorPage { inspectors: List<members.Member>, next: Text? }
+InspectorPage is Json { writes_null = true }
+
+fn list(_: Staff<Text>, wanted: paging.Wanted) -> InspectorPage {
+  page = database.members().list(wanted.from, wanted.limit)
+  InspectorPage { inspectors: page.items, next: page.next }
+}
+
+fn remove(admin: Staff<Text>, request: Request, id: Str) -> Response {
+  database.write(request, admin, (_, tx) => {
+    members.remove_account(edit tx, id, members.as_staff(admin), database)
+    http.empty(204)
+  })
 }

@@ -12,6 +12,18 @@ pub fn log_in(name: Str) -> TestClient {
     .with_login(anonymous().post("/login", "name={name}&password={name}+password", :form))
 }
 
+pub fn new_inspector(admin: TestClient, name: Str) -> Reply {
+  admin.post(
+    "/inspectors",
+    json.object().put("name", name).put("password", "{name} password").finish(),
+  )
+}
+
+pub fn inspector(admin: TestClient, name: Str) -> TestClient {
+  expect new_inspector(admin, name).status() == 201
+  log_in(name)
+}
+
 pub fn new_key(admin: TestClient, oven: Str) -> Reply {
   admin.post("/ovens/{oven}/keys", `{"password":"admin password"}`)
 }
