@@ -20,3 +20,13 @@ pub fn controller(tx: Tx, caller: http.SignedIn<Text>, oven: Name) -> Controller
 
   Controller { oven }
 }
+
+// The caller is a person, and not a key. Everyone who has an account may inspect, even an admin.
+pub check Inspector { pub readonly name: Text }
+
+pub fn inspector(tx: Tx) -> Inspector {
+  claim succeeds == (tx.members.get(tx.user_id) is not none)
+
+  member = tx.members.get(tx.user_id) else fail error.forbidden()
+  Inspector { name: member.name }
+}

@@ -34,7 +34,7 @@ pub fn main() {
   http_config = http.Config {
     max_body: 65_536,
     staff_role: access.admin_role,
-    logged_params: ["oven", "run", "id"],
+    logged_params: ["oven", "run", "slot", "id"],
     // A browser or a proxy mustn't show a summary again after it has changed.
     response_headers: [("cache-control", "no-store")],
   }

@@ -55,3 +55,15 @@ pub fn slot(
 pub fn report(oven: TestClient, run: Str, slots: [Text]) -> Reply {
   oven.post("/ovens/{oven.name}/runs/{run}/slots", `{"slots":[` + slots.join(",") + "]}")
 }
+
+// `path` is that of a slot, and the parts that aren't good are scrap.
+pub fn correct(by: TestClient, path: Str, version: Int, lot: Str, loaded: Int, good: Int) -> Reply {
+  body = json.object()
+    .put("version", version)
+    .put("lot", lot)
+    .put("loaded", loaded)
+    .put("good", good)
+    .put("scrap", loaded - good)
+    .put("rework", 0)
+  by.put(path, body.finish())
+}

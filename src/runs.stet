@@ -7,11 +7,12 @@ import server/verbs { Verbs }
 import ./access
 import ./names { Name }
 import ./paging
-import ./slots { Outcome, SlotId, SlotNumber, SlotRecord }
+import ./slots { Outcome, SlotId, SlotNumber, SlotRecord, Version }
 import ./state { database }
 
 pub fn add_routes(edit router: http.Router<Text>) {
   router.read("GET /ovens/:oven/runs/:run/slots", list)
+  router.write("PUT /ovens/:oven/runs/:run/slots/:slot", correct)
   router.with(
     http.Options { caller_kinds: ["team_key"], max_body: 1 << 20, slow: :finish },
     group => group.write("POST /ovens/:oven/runs/:run/slots", add_report),
@@ -48,13 +49,37 @@ fn add_report(
   })
 }
 
+// `version` is that of the record that the inspector saw.
+data SlotCorrection is Json { version: Version, outcome: format.Flat<Outcome> }
+
+fn correct(
+  caller: SignedIn<Text>,
+  request: Request,
+  oven: Name,
+  run: Name,
+  slot: SlotNumber,
+  sent: SlotCorrection,
+) -> Response {
+  database.write(request, caller, (state, tx) => {
+    id: SlotId = (oven, run, slot)
+    record = state.correct(access.inspector(tx), id, sent.version, sent.outcome.value, tx.now)
+    http.json_of(200, slot_view(id, record))
+  })
+}
+
+data CorrectionView { by: Text, at: Moment, reported: Outcome }
+
 data SlotView {
   oven: Text,
   run: Text,
   slot: Int,
   outcome: format.Flat<Outcome>,
+  version: Int,
   reported_at: Moment,
+  correction: CorrectionView?,
 }
+
+SlotView is Json { writes_null = true }
 
 fn slot_view(id: SlotId, record: SlotRecord) -> SlotView {
   (oven, run, slot) = id
@@ -63,7 +88,13 @@ fn slot_view(id: SlotId, record: SlotRecord) -> SlotView {
     run,
     slot,
     outcome: format.Flat { value: record.outcome },
+    version: record.version,
     reported_at: record.reported_at,
+    correction: record.correction.map(last => CorrectionView {
+      by: last.by,
+      at: last.at,
+      reported: last.reported,
+    }),
   }
 }
 

@@ -1,5 +1,6 @@
+import tasks
 import server/scenarios { anonymous }
-import ./plant { controller, log_in, report, slot, with_server }
+import ./plant { controller, inspector, log_in, report, slot, with_server }
 
 with scenarios
 
@@ -70,5 +71,71 @@ test "only an oven's own key reports its slots, until it's revoked" {
     expect admin.delete("/ovens/north/keys/{id}").status() == 204
     expect north.post(path, body).status() == 401
     expect report(south, "r1", [slot(1, "A", 10, 9)]).status() == 201
+  })
+}
+
+const first_slot = "/ovens/north/runs/r1/slots/1"
+
+test "a correction replaces its record, and the controller's retry doesn't undo it" {
+  with_server(() => {
+    admin = log_in("admin")
+    (north, ann) = (controller(admin, "north"), inspector(admin, "ann"))
+    _ = report(north, "r1", [slot(1, "A", 10, 10), slot(2, "A", 10, 10)])
+    expect ann.get("/lots/A").int_at("yield_bp") == 10_000
+
+    expect plant.correct(admin, first_slot, 1, "A", 12, 1).int_at("version") == 2
+    record = plant.correct(ann, first_slot, 2, "A", 30, 10)
+    expect record.text_at("correction.by") == "ann"
+      and record.int_at("correction.reported.loaded") == 10
+    expect report(north, "r1", [slot(1, "A", 10, 10)]).status() == 200
+    expect report(north, "r1", [slot(1, "A", 30, 10, 20)]).status() == 409
+    expect ann.get("/lots/A").contains(`"yield_bp":5000,"loaded":40,"good":20,"scrap":20`)
+  })
+}
+
+test "a correction moves a record to another lot, and a lot that's left empty is gone" {
+  with_server(() => {
+    admin = log_in("admin")
+    _ = report(controller(admin, "north"), "r1", [slot(1, "A", 10, 0), slot(2, "B", 10, 10)])
+    expect admin.get("/lots/A").int_at("yield_bp") == 0
+      and admin.get("/lots/B").int_at("yield_bp") == 10_000
+
+    _ = plant.correct(admin, first_slot, 1, "B", 10, 0)
+    expect admin.get("/lots/A").status() == 404 and admin.get("/lots/B").int_at("yield_bp") == 5000
+
+    // A's first summary is still in the cache's memory.
+    _ = plant.correct(admin, first_slot, 2, "A", 10, 3)
+    expect admin.get("/lots/A").int_at("yield_bp") == 3000
+      and admin.get("/lots/B").int_at("yield_bp") == 10_000
+  })
+}
+
+test "a correction needs an inspector, a record and possible counts" {
+  with_server(() => {
+    admin = log_in("admin")
+    north = controller(admin, "north")
+    _ = report(north, "r1", [slot(1, "A", 10, 9)])
+    for client in [north, anonymous()] {
+      expect plant.correct(client, first_slot, 1, "A", 10, 10).status() == 401
+    }
+
+    expect plant.correct(admin, "/ovens/north/runs/r1/slots/2", 1, "A", 10, 10).status() == 404
+    expect plant.correct(admin, first_slot, 2, "A", 10, 10).status() == 409
+    too_many = `{"version":1,"lot":"A","loaded":10,"good":9,"scrap":1,"rework":1}`
+    expect admin.put(first_slot, too_many).status() == 400
+    expect admin.get("/lots/A").int_at("yield_bp") == 9000
+  })
+}
+
+test "when two inspectors correct one record at once, one is told to look again" {
+  with_server(() => {
+    admin = log_in("admin")
+    _ = report(controller(admin, "north"), "r1", [slot(1, "A", 10, 9)])
+    both = [inspector(admin, "ann"), inspector(admin, "bo")]
+    statuses = simulate(only: [], () => {
+      tasks.map_index(2, i => plant.correct(both[i], first_slot, 1, "A", 10, i).status())
+    })
+
+    expect statuses.has(409) and statuses.find(200) == admin.get("/lots/A").int_at("good")
   })
 }

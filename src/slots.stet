@@ -14,4 +14,18 @@ pub data Outcome { lot: Name, loaded: Count, good: Count, scrap: Count, rework: 
 
 pub Outcome is Json
 
-pub data SlotRecord { outcome: Outcome, reported_at: Moment }
+pub type Version = Int where it >= 1
+
+// The latest correction of a record. `reported` is what the controller sent, which is never counted
+// again, and is kept to recognize the controller's retries.
+pub data Correction { by: Text, at: Moment, reported: Outcome }
+
+// `version` goes up with each correction.
+pub data SlotRecord {
+  outcome: Outcome,
+  reported_at: Moment,
+  version: Version = 1,
+  correction: Correction? = none,
+}
+
+pub fn SlotRecord.reported(self) -> Outcome { @correction?.reported else @outcome }

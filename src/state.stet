@@ -2,9 +2,9 @@
 import error
 import server/saved_state { Tx }
 import server/store
-import ./access { Controller }
+import ./access { Controller, Inspector }
 import ./names { Name }
-import ./slots { Outcome, SlotId, SlotNumber, SlotRecord }
+import ./slots { Correction, Outcome, SlotId, SlotNumber, SlotRecord, Version }
 
 // An oven is known from the time that it's first given a key.
 pub data Oven { added_at: Moment }
@@ -40,8 +40,21 @@ pub State is saved_state.Stored {
     by_admin = ovens.all_changes(before.ovens, (_, _, _) => tx.role >= access.admin_role)
     tx.guard_rule("only an admin adds an oven", by_admin)
 
-    reports_stay = slots.all_old_rows(before.slots, _ => false)
+    reports_stay = slots.all_changes(before.slots, (_, old_record, new_record) => {
+      old_record is not some(was) or (new_record is some(now) and now.reported() == was.reported())
+    })
+
     tx.guard_rule("what a controller reported is kept", reports_stay)
+
+    versions_rise = slots.all_changes(before.slots, (_, old_record, new_record) => {
+      old_record is not some(was) or (new_record is some(now) and now.version > was.version)
+    })
+
+    tx.guard_rule("a corrected record gets a new version", versions_rise)
+
+    lots_stay =
+      lots.all_changes(before.lots, (id, _, lot) => lot is not none or not after.has_records(id))
+    tx.guard_rule("a lot stays on the board while it has records", lots_stay)
 
     // Together, these two mean that a lot and a revision stand for one set of records for good,
     // which is what the cache of summaries relies on.
@@ -61,13 +74,16 @@ pub State is saved_state.Stored {
   }
 }
 
+fn State.has_records(self, lot: Str) -> Bool { @slots.count_by(it => it.lot, lot) > 0 }
+
 fn State.is_revised_since(self, revision: Int, lot: Str) -> Bool {
-  @lots.get(lot) is some(row) and row.revision > revision
+  if @lots.get(lot) is some(row) { row.revision > revision } else { not @has_records(lot) }
 }
 
+// Call this after changing one of the lot's records.
 fn State.revise(edit self, lot: Str) {
   @revision += 1
-  @lots.put(lot, Lot { revision: @revision })
+  if @has_records(lot) { @lots.put(lot, Lot { revision: @revision }) } else { @lots.remove(lot) }
 }
 
 // Returns false if the oven has reported just this before, as when it retries after a lost reply.
@@ -81,11 +97,33 @@ pub fn State.report(
 ) -> Bool {
   id: SlotId = (by.oven, run, slot)
   if @slots.get(id) is some(record) {
-    if record.outcome == outcome { return false }
+    if record.reported() == outcome { return false }
     fail error.conflict("slot {slot} was already reported differently", code: "already_reported")
   }
 
   @slots.insert(id, SlotRecord { outcome, reported_at: now })
   @revise(outcome.lot)
   true
+}
+
+// Replaces the record that the inspector saw, whose version is `seen`, and returns the new one.
+pub fn State.correct(
+  edit self,
+  by: Inspector,
+  id: SlotId,
+  seen: Version,
+  outcome: Outcome,
+  now: Moment,
+) -> SlotRecord {
+  was = error.found(@slots.get(id))
+  if was.version != seen {
+    fail error.conflict("the record is now at version {was.version}", code: "stale_version")
+  }
+
+  correction = Correction { by: by.name, at: now, reported: was.reported() }
+  record = SlotRecord { ..was, outcome, version: seen + 1, correction }
+  @slots.put(id, record)
+  @revise(was.outcome.lot)
+  if outcome.lot != was.outcome.lot { @revise(outcome.lot) }
+  record
 }

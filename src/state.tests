@@ -29,6 +29,19 @@ fn add_slot(edit state: State) {
   state.revise("A")
 }
 
+// Moves the slot to lot B, as a correction does, but revises only these lots.
+fn move_slot(edit state: State, version: Version, revised: [Str]) {
+  correction = Correction { by: "ann", at: Moment.epoch(), reported: outcome("A", 9) }
+  state.slots.put(slot_id, SlotRecord {
+    outcome: outcome("B", 9),
+    reported_at: Moment.epoch(),
+    version,
+    correction,
+  })
+
+  for lot in revised { state.revise(lot) }
+}
+
 fn with_one_slot() -> State {
   var state = State {}
   add_slot(edit state)
@@ -38,6 +51,10 @@ fn with_one_slot() -> State {
 test "what a controller reported is kept" {
   expect broken_rule(State {}, 0, add_slot) is none
   expect broken_rule(with_one_slot(), 1, state => state.slots.remove(slot_id))
+    == "what a controller reported is kept"
+
+  overwritten = SlotRecord { outcome: outcome("A", 1), reported_at: Moment.epoch(), version: 2 }
+  expect broken_rule(with_one_slot(), 0, state => state.slots.put(slot_id, overwritten))
     == "what a controller reported is kept"
 }
 
@@ -57,4 +74,20 @@ test "a new record ends its lot's summary" {
   })
 
   expect broken == "a change to a record ends its lot's summary"
+}
+
+test "a correction ends the summaries of both its lots" {
+  expect broken_rule(with_one_slot(), 0, state => move_slot(edit state, 2, ["A", "B"])) is none
+  expect broken_rule(with_one_slot(), 0, state => move_slot(edit state, 2, [each("A", "B")]))
+    == "a change to a record ends its lot's summary"
+}
+
+test "a corrected record gets a new version" {
+  expect broken_rule(with_one_slot(), 0, state => move_slot(edit state, 1, ["A", "B"]))
+    == "a corrected record gets a new version"
+}
+
+test "a lot stays on the board while it has records" {
+  expect broken_rule(with_one_slot(), 0, state => state.lots.remove("A"))
+    == "a lot stays on the board while it has records"
 }
