@@ -50,3 +50,18 @@ test "a summary is kept until one of its own lot's records changes" {
     expect changed.header("cache-control") == "no-store"
   })
 }
+
+test "the lots come in pages, with the latest to change first" {
+  with_server(() => {
+    (north, board) = (controller(log_in("admin"), "north"), anonymous())
+    expect board.get("/lots").body == `{"lots":[],"next":null}`
+    for i, lot in ["A", "B", "C", "A"] { _ = report(north, "r{i}", [slot(1, lot, 10, i)]) }
+
+    first = board.get("/lots?limit=2")
+    expect first.json_at("lots.0") == board.get("/lots/A").body
+    expect first.int_at("lots.size") == 2 and first.text_at("lots.1.lot") == "C"
+    last = board.get("/lots?limit=2&from={first.text_at("next")}")
+    expect last.int_at("lots.size") == 1 and last.text_at("lots.0.lot") == "B"
+    expect last.json_at("next") == "null"
+  })
+}

@@ -1,4 +1,4 @@
-// The routes for a run's slot records.
+// The routes for slot records.
 import error
 import format
 import json { Json }
@@ -11,7 +11,8 @@ import ./slots { Outcome, SlotId, SlotNumber, SlotRecord, Version }
 import ./state { database }
 
 pub fn add_routes(edit router: http.Router<Text>) {
-  router.read("GET /ovens/:oven/runs/:run/slots", list)
+  router.read("GET /ovens/:oven/runs/:run/slots", list_run)
+  router.read("GET /lots/:lot*/slots", list_lot)
   router.write("PUT /ovens/:oven/runs/:run/slots/:slot", correct)
   router.with(
     http.Options { caller_kinds: ["team_key"], max_body: 1 << 20, slow: :finish },
@@ -101,7 +102,7 @@ fn slot_view(id: SlotId, record: SlotRecord) -> SlotView {
 data SlotPage { slots: List<SlotView>, next: Text? }
 SlotPage is Json { writes_null = true }
 
-fn list(
+fn list_run(
   _: SignedIn<Text>,
   request: Request,
   oven: Name,
@@ -111,6 +112,20 @@ fn list(
   database.read(request, state => {
     page = state.slots.all()
       .under((oven, run))
+      .page(wanted.from, wanted.limit, (id, record) => slot_view(id, record))
+    SlotPage { slots: page.items, next: page.next }
+  })
+}
+
+fn list_lot(
+  _: SignedIn<Text>,
+  request: Request,
+  lot: http.WithSlashes,
+  wanted: paging.Wanted,
+) -> SlotPage {
+  database.read(request, state => {
+    page = state.slots
+      .all_with_key(it => it.lot, lot.text)
       .page(wanted.from, wanted.limit, (id, record) => slot_view(id, record))
     SlotPage { slots: page.items, next: page.next }
   })

@@ -139,3 +139,16 @@ test "when two inspectors correct one record at once, one is told to look again"
     expect statuses.has(409) and statuses.find(200) == admin.get("/lots/A").int_at("good")
   })
 }
+
+test "an inspector finds a lot's records in every run" {
+  with_server(() => {
+    admin = log_in("admin")
+    _ = report(controller(admin, "south"), "r1", [slot(1, "27/A", 10, 9), slot(2, "B", 10, 9)])
+    _ = report(controller(admin, "north"), "r2", [slot(5, "27/A", 10, 9)])
+    found = inspector(admin, "ann").get("/lots/27%2FA/slots")
+    expect found.int_at("slots.size") == 2
+    expect found.contains(`"oven":"north","run":"r2","slot":5`)
+      and found.contains(`"oven":"south","run":"r1","slot":1`)
+    expect anonymous().get("/lots/27%2FA/slots").status() == 401
+  })
+}

@@ -19,11 +19,21 @@ pub SlotIndexes is store.Indexes<SlotId, SlotRecord> {
 // that lot, so it tells the lot's current summary from every earlier one.
 pub data Lot { revision: Int }
 
+pub data LotIndexes { revision: store.Index<Int> }
+
+pub LotIndexes is store.Indexes<Text, Lot> {
+  fn add_keys(edit self, _id: Text, lot: Lot) { @revision.add(lot.revision) }
+}
+
 pub type State {
   pub ovens: store.Table<Text, Oven> = store.Table(),
   pub readonly slots: store.Table<SlotId, SlotRecord, store.InMemory, SlotIndexes> = store.Table(),
-  pub readonly lots: store.Table<Text, Lot> = store.Table(),  // those that have a slot record
-  pub readonly revision: Int = 0,  // goes up with each change to a slot record
+
+  // The lots that have a slot record.
+  pub readonly lots: store.Table<Text, Lot, store.InMemory, LotIndexes> = store.Table(),
+
+  // This goes up with each change to a slot record.
+  pub readonly revision: Int = 0,
 }
 
 pub State is store.Tables

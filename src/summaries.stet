@@ -2,6 +2,7 @@
 import json { Json }
 import server/cached
 import server/http
+import ./paging
 import ./state { State }
 import ./yields { BasisPoints, Totals }
 
@@ -19,6 +20,18 @@ pub data Summary {
 }
 
 pub Summary is Json { writes_null = true }
+
+pub data Board { lots: List<Summary>, next: Text? }
+pub Board is Json { writes_null = true }
+
+// One page of the lots, with the latest to change first. It's all from one `state`, so a record
+// that a correction moves is never shown in two lots.
+pub fn board(request: http.Request, state: Frozen<State>, wanted: paging.Wanted) -> Board {
+  page =
+    state.lots.all_by(it => it.revision).reversed().page(wanted.from, wanted.limit, (lot, _) => lot)
+  lots = page.items.map(lot => current(request, state, lot) else panic("the lot is in this state"))
+  Board { lots, next: page.next }
+}
 
 data Question is Json { lot: Text, revision: Int }
 
