@@ -14,12 +14,14 @@ import ./lots
 import ./ovens
 import ./runs
 import ./state { database }
+import ./wall
 
 fn add_routes(edit router: http.Router<Text>) {
   accounts.add_routes(edit router)
   ovens.add_routes(edit router)
   runs.add_routes(edit router)
   lots.add_routes(edit router)
+  wall.add_routes(edit router)
   router.health("/healthz", () => true)
 }
 

@@ -1,0 +1,68 @@
+// The wall board, which is a page that reads itself again whenever it's told of a change.
+import markup
+import server/http { Anyone, Request, Response }
+import server/page
+import server/updates
+import server/verbs { Verbs }
+import ./paging
+import ./state { database }
+import ./summaries { Summary }
+import ./yields { BasisPoints }
+
+const style: Html = embed "wall_style.html"
+const script: Literal = embed "wall.js"
+
+pub fn add_routes(edit router: http.Router<Text>) {
+  router.read("GET /", show)
+  router.read("GET /wall.js", (_: Anyone) => http.asset("text/javascript; charset=utf-8", script))
+  router.stream("GET /events", watch)
+}
+
+// An event has no figures in it, so one that's delayed can't bring back an earlier summary.
+fn watch(_: Anyone, edit out: http.Stream, request: Request) {
+  updates.notify_on_change(request, "", edit out, () => some(database.state().revision))
+}
+
+fn show(_: Anyone, request: Request, wanted: paging.Wanted) -> Response {
+  board = summaries.board(request, database.state(), wanted)
+  rows = board.lots.map(summary => row(summary))
+  footer: Html = if board.next is some(next) {
+    "<p><a href='/?from={next}&amp;limit={wanted.limit}'>Older lots</a></p>"
+  } else if rows.is_empty() {
+    "<p>There are no lots to show.</p>"
+  } else {
+    ""
+  }
+
+  page.html(200, """
+    <!doctype html>
+    <html lang="en">
+    <meta charset="utf-8">
+    <meta name="viewport" content="width=device-width, initial-scale=1">
+    <title>Lot yields</title>
+    {style}
+    <script src="/wall.js" defer></script>
+    <h1>Lot yields</h1>
+    <p id="offline" role="alert" hidden>The server can't be reached, so the figures are hidden.</p>
+    <main>
+      <table>
+        <tr><th>Lot<th>Yield (basis points)<th>Loaded<th>Good<th>Scrap<th>Rework<th>Runs</tr>
+        {rows}
+      </table>
+      {footer}
+    </main>
+    </html>
+    """)
+}
+
+fn row(summary: Summary) -> Html {
+  counts = [summary.loaded, summary.good, summary.scrap, summary.rework, summary.runs]
+  var cells = List<Html>()
+  for count in counts { cells.push("<td>{count.with_commas()}</td>") }
+  "<tr><th>{summary.lot}</th><td>{gauge(summary.yield_bp)}</td>{cells}</tr>"
+}
+
+fn gauge(yield_bp: BasisPoints?) -> Html {
+  points = yield_bp else return "nothing loaded"
+  "<b>{points}</b> <progress max='10000' value='{points}'></progress>"
+}
