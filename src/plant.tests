@@ -29,7 +29,7 @@ pub fn new_key(admin: TestClient, oven: Str) -> Reply {
 }
 
 pub fn controller(admin: TestClient, oven: Str) -> TestClient {
-  as_user(oven).with_header("authorization", "Bearer {new_key(admin, oven).text_at("key")}")
+  as_user(oven).with_login(new_key(admin, oven), token_at: "key")
 }
 
 // One slot of a report, as JSON.

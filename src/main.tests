@@ -1,0 +1,121 @@
+// Tests of the whole server: races, crashes, generated requests and who may use each route.
+import tasks
+import server/access_test { Customer }
+import server/request_search
+import server/scenarios { Reply, TestClient, anonymous, power_loss, start }
+import ./plant { controller, correct, inspector, log_in, new_inspector, report, slot, with_server }
+
+with scenarios
+
+const first_slot = "/ovens/north/runs/r1/slots/1"
+
+// Each write adds to A's good parts, so a smaller count than one seen before is an earlier summary.
+test "whatever the order, a read that follows a change never shows an earlier summary" {
+  with_server(() => {
+    admin = log_in("admin")
+    (north, board) = (controller(admin, "north"), anonymous())
+    _ = report(north, "r1", [slot(1, "A", 10, 0)])
+    simulate(only: [], () => {
+      _ = tasks.all(
+        () => {
+          expect report(north, "r2", [slot(1, "A", 10, 1)]).status() == 201
+          expect [1, 3].has(good_in_a())
+        },
+        () => {
+          expect correct(admin, first_slot, 1, "A", 10, 2).status() == 200
+          expect [2, 3].has(good_in_a())
+        },
+        () => {
+          seen = List.filled_by(3, _ => good_in_a())
+          expect seen.is_sorted()
+        },
+      )
+    })
+
+    expect board.get("/lots/A").contains(`"yield_bp":1500,"loaded":20,"good":3`)
+  })
+}
+
+fn good_in_a() -> Int { anonymous().get("/lots/A").int_at("good") }
+
+test "a record that's moving between lots is on the board exactly once" {
+  with_server(() => {
+    admin = log_in("admin")
+    _ = report(controller(admin, "north"), "r1", [
+      slot(1, "A", 100, 0),
+      slot(2, "A", 10, 0),
+      slot(3, "B", 1, 0),
+    ])
+    simulate(only: [], () => {
+      _ = tasks.all(
+        () => {
+          expect correct(admin, first_slot, 1, "B", 100, 0).status() == 200
+        },
+        () => for _ in 0..3 {
+          board = anonymous().get("/lots")
+          expect board.int_at("lots.0.loaded") + board.int_at("lots.1.loaded") == 111
+        },
+      )
+    })
+  })
+}
+
+test "whatever fails, an acknowledged change is kept, and a retry isn't counted twice" {
+  with_server(() => {
+    admin = log_in("admin")
+    north = controller(admin, "north")
+    _ = report(north, "r1", [slot(1, "A", 10, 0)])
+    expect good_in_a() == 0
+
+    run = [slot(1, "A", 10, 1), slot(2, "A", 10, 1)]
+    retrying_admin = admin.with_header("idempotency-key", "k")
+    (reported, corrected) = simulate(
+      () => tasks.all(
+        () => report(north, "r2", run),
+        () => correct(retrying_admin, first_slot, 1, "A", 10, 10),
+      )
+    )
+
+    good = good_in_a()
+    expect [0, 2, 10, 12].has(good)
+    if reported.end is :status(201) { expect good % 10 == 2 }
+    if corrected.end is :status(200) { expect good >= 10 }
+
+    expect report(north, "r2", run).int_at("repeated") == good % 10
+    expect correct(retrying_admin, first_slot, 1, "A", 10, 10).int_at("version") == 2
+    expect good_in_a() == 12
+    power_loss()
+    start([])
+    expect anonymous().get("/lots/A").contains(`"yield_bp":4000,"loaded":30,"good":12`)
+  })
+}
+
+// The plant is one customer, so this gives the next two tests one caller of each kind.
+fn set_up_plant(name: Str) -> Customer {
+  admin = log_in("admin")
+  (ann, oven) = (inspector(admin, name), controller(admin, "{name}-oven"))
+  spare_id = new_inspector(admin, "{name}-spare").text_at("id")
+  _ = report(oven, "r1", [slot(1, "A", 10, 7, 2, 1), slot(2, "B", 2, 2)])
+  _ = correct(ann, "/ovens/{oven.name}/runs/r1/slots/2", 1, "A", 2, 1)
+  _ = admin.delete("/inspectors/{spare_id}")
+  Customer {
+    people: [admin, ann, oven],
+    refused: [
+      (ann, "/inspectors/*"),
+      (ann, "/ovens/* except /ovens/:oven/runs/*"),
+      (ann, "POST /ovens/*"),
+      (oven, "/* except / /wall.js /events /lots /lots/:lot* /login /ovens/:oven/runs/:run/slots"),
+      (oven, "GET /ovens/*"),
+    ],
+  }
+}
+
+test "each route refuses those who may not use it" {
+  set_time_limit(5m)
+  access_test.run(with_server, set_up_plant, [:shared("/*")])
+}
+
+// This fails if a generated request breaks a rule in state.stet, causes a panic or gets a 500.
+test "no sequence of requests breaks a rule" (seed: request_search.Seed) {
+  request_search.run(with_server, seed, set_up_plant)
+}
