@@ -54,17 +54,20 @@ pub State is saved_state.Stored {
       old_record is not some(was) or (new_record is some(now) and now.reported() == was.reported())
     })
 
-    tx.guard_rule("what a controller reported is kept", reports_stay)
+    kept_reports_stay = tx.keeps_rule("what a controller reported is kept", reports_stay)
+    proved require kept_reports_stay
 
     versions_rise = slots.all_changes(before.slots, (_, old_record, new_record) => {
       old_record is not some(was) or (new_record is some(now) and now.version > was.version)
     })
 
-    tx.guard_rule("a corrected record gets a new version", versions_rise)
+    kept_versions_rise = tx.keeps_rule("a corrected record gets a new version", versions_rise)
+    proved require kept_versions_rise
 
     lots_stay =
       lots.all_changes(before.lots, (id, _, lot) => lot is not none or not after.has_records(id))
-    tx.guard_rule("a lot stays on the board while it has records", lots_stay)
+    kept_lots_stay = tx.keeps_rule("a lot stays on the board while it has records", lots_stay)
+    proved require kept_lots_stay
 
     // Together, these two mean that a lot and a revision stand for one set of records for good,
     // which is what the cache of summaries relies on.
@@ -72,7 +75,8 @@ pub State is saved_state.Stored {
       lot is not some(changed) or before.revision < changed.revision <= revision
     })
 
-    tx.guard_rule("a revision is never used again", only_forward)
+    kept_only_forward = tx.keeps_rule("a revision is never used again", only_forward)
+    proved require kept_only_forward
 
     summary_ends = slots.all_changes(before.slots, (_, old_record, new_record) => {
       (old_record is not some(was) or after.is_revised_since(before.revision, was.outcome.lot))
@@ -80,7 +84,8 @@ pub State is saved_state.Stored {
           or after.is_revised_since(before.revision, now.outcome.lot))
     })
 
-    tx.guard_rule("a change to a record ends its lot's summary", summary_ends)
+    kept_summary_ends = tx.keeps_rule("a change to a record ends its lot's summary", summary_ends)
+    proved require kept_summary_ends
   }
 }
 
@@ -105,6 +110,15 @@ pub fn State.report(
   outcome: Outcome,
   now: Moment,
 ) -> Bool {
+  claim @slots.differs_only_at(old @slots, (by.oven, run, slot))
+  claim if (old @slots).row((by.oven, run, slot)) is some(earlier) {
+    succeeds == (earlier.reported() == outcome)
+      and identical(self, old self)
+      and if succeeds { not result }
+  } else {
+    succeeds and result and @slots.row((by.oven, run, slot))?.outcome == outcome
+  }
+
   id: SlotId = (by.oven, run, slot)
   if @slots.get(id) is some(record) {
     if record.reported() == outcome { return false }
@@ -125,6 +139,13 @@ pub fn State.correct(
   outcome: Outcome,
   now: Moment,
 ) -> SlotRecord {
+  claim succeeds == ((old @slots).row(id)?.version == seen)
+  claim if succeeds { @slots.row(id) == result and result.outcome == outcome }
+  claim @slots.differs_only_at(old @slots, id)
+
+  // No slot is counted twice, or dropped.
+  claim @slots.size() == old @slots.size()
+
   was = error.found(@slots.get(id))
   if was.version != seen {
     fail error.conflict("the record is now at version {was.version}", code: "stale_version")

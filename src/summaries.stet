@@ -3,6 +3,7 @@ import json { Json }
 import server/cached
 import server/http
 import ./paging
+import ./slots { Outcome, SlotId, SlotRecord }
 import ./state { State }
 import ./yields { BasisPoints, Totals }
 
@@ -47,8 +48,36 @@ pub fn current(request: http.Request, state: Frozen<State>, lot: Str) -> Summary
 }
 
 fn summarize(state: State, lot: Str, revision: Int, now: Moment) -> Summary {
+  claim result.loaded == total(records_of(state, lot), outcome => outcome.loaded)
+  claim result.good == total(records_of(state, lot), outcome => outcome.good)
+  claim result.scrap == total(records_of(state, lot), outcome => outcome.scrap)
+  claim result.rework == total(records_of(state, lot), outcome => outcome.rework)
+  claim every id: SlotId {
+    records_of(state, lot).get(id)
+      == if state.slots.row(id)?.outcome.lot == lot { state.slots.row(id) } else { none }
+  }
+
+  claim (result.yield_bp is none) == (result.loaded == 0)
+  claim if result.yield_bp is some(points) { points == result.good * 10_000 / result.loaded }
+
+  spec var left = records_of(state, lot)
   var totals = Totals {}, runs = Set<(Text, Text)>(), slots = 0
   for row in state.slots.all_with_key(it => it.lot, lot) {
+    invariant every id: SlotId { left.get(id) == _rest.rows_left().get(id) }
+    invariant totals.loaded + total(left, outcome => outcome.loaded)
+      == total(records_of(state, lot), outcome => outcome.loaded)
+    invariant totals.good + total(left, outcome => outcome.good)
+      == total(records_of(state, lot), outcome => outcome.good)
+    invariant totals.scrap + total(left, outcome => outcome.scrap)
+      == total(records_of(state, lot), outcome => outcome.scrap)
+    invariant totals.rework + total(left, outcome => outcome.rework)
+      == total(records_of(state, lot), outcome => outcome.rework)
+
+    proof taking_one(left, row.key(), outcome => outcome.loaded)
+    proof taking_one(left, row.key(), outcome => outcome.good)
+    proof taking_one(left, row.key(), outcome => outcome.scrap)
+    proof taking_one(left, row.key(), outcome => outcome.rework)
+    spec left = left.without(row.key())
     totals = totals.plus(row.value().outcome)
     (oven, run, _) = row.key()
     runs.add((oven, run))
@@ -68,4 +97,24 @@ fn summarize(state: State, lot: Str, revision: Int, now: Moment) -> Summary {
     revision,
     computed_at: now,
   }
+}
+
+spec fn records_of(state: State, lot: Str) -> SpecMap<SlotId, SlotRecord> {
+  state.slots.rows_with(it => it.lot, lot)
+}
+
+proof fn taking_one(
+  records: SpecMap<SlotId, SlotRecord>,
+  id: SlotId,
+  count: pure fn(Outcome) -> Int,
+) {
+  claim if records.get(id) is some(record) {
+    total(records, count) == total(records.without(id), count) + count(record.outcome)
+  }
+
+  map_sum_without(records.entry_list(), id, entry => count(entry.value.outcome))
+}
+
+spec fn total(records: SpecMap<SlotId, SlotRecord>, count: pure fn(Outcome) -> Int) -> Int {
+  records.entry_list().sum(entry => count(entry.value.outcome))
 }
