@@ -52,6 +52,8 @@ fn summarize(state: State, lot: Str, revision: Int, now: Moment) -> Summary {
   claim result.good == total(records_of(state, lot), outcome => outcome.good)
   claim result.scrap == total(records_of(state, lot), outcome => outcome.scrap)
   claim result.rework == total(records_of(state, lot), outcome => outcome.rework)
+
+  // The records in those totals are all of the lot's, and no others.
   claim every id: SlotId {
     records_of(state, lot).get(id)
       == if state.slots.row(id)?.outcome.lot == lot { state.slots.row(id) } else { none }
@@ -60,6 +62,7 @@ fn summarize(state: State, lot: Str, revision: Int, now: Moment) -> Summary {
   claim (result.yield_bp is none) == (result.loaded == 0)
   claim if result.yield_bp is some(points) { points == result.good * 10_000 / result.loaded }
 
+  // What has been added so far, and the records that are left, make up the whole.
   spec var left = records_of(state, lot)
   var totals = Totals {}, runs = Set<(Text, Text)>(), slots = 0
   for row in state.slots.all_with_key(it => it.lot, lot) {
@@ -111,8 +114,6 @@ proof fn taking_one(
   claim if records.get(id) is some(record) {
     total(records, count) == total(records.without(id), count) + count(record.outcome)
   }
-
-  map_sum_without(records.entry_list(), id, entry => count(entry.value.outcome))
 }
 
 spec fn total(records: SpecMap<SlotId, SlotRecord>, count: pure fn(Outcome) -> Int) -> Int {
