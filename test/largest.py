@@ -1,0 +1,119 @@
+#!/usr/bin/env python3
+"""Runs the built server at its largest sizes, with ovens posting while boards read."""
+import http.client
+import json
+import os
+import subprocess
+import sys
+import time
+from concurrent.futures import ThreadPoolExecutor
+
+PORT = int(os.environ["PORT"])
+RUNS_PER_OVEN = int(sys.argv[1]) if len(sys.argv) > 1 else 3
+OVENS = ["north", "south", "east", "west"]
+PASSWORD = "a long password"
+MAX_BODY = 1 << 20
+MAX_COUNT = 1_000_000_000
+SLOTS_PER_RUN = 12_000
+
+
+def start():
+    env = dict(os.environ, ADMIN_NAME="admin", ADMIN_PASSWORD=PASSWORD)
+    server = subprocess.Popen([os.environ["PROGRAM"]], env=env, stdout=subprocess.PIPE)
+    assert server.stdout.readline(), "the server didn't start"
+    return server
+
+
+def connect():
+    return http.client.HTTPConnection("127.0.0.1", PORT, timeout=60)
+
+
+def call(method, path, body=None, token=None, status=200, pad_to=0):
+    headers = {"content-type": "application/json"}
+    if token:
+        headers["authorization"] = f"Bearer {token}"
+    if body is not None:
+        body = json.dumps(body, separators=(",", ":")).ljust(pad_to)
+    connection = connect()
+    connection.request(method, path, body, headers)
+    reply = connection.getresponse()
+    text = reply.read().decode()
+    connection.close()
+    assert reply.status == status, (method, path, reply.status, text[:300])
+    return json.loads(text) if "json" in reply.getheader("content-type", "") else text
+
+
+def outcome(lot, good):
+    return {"lot": lot, "loaded": MAX_COUNT, "good": good, "scrap": 1, "rework": 0}
+
+
+def next_change(events):
+    while True:
+        line = events.readline()
+        assert line, "the stream ended"
+        if line.replace(b" ", b"") == b"event:changed\n":
+            return
+
+
+def run_oven(oven, key):
+    slots = [{"slot": n, **outcome("big", MAX_COUNT - 1)} for n in range(SLOTS_PER_RUN)]
+    seen = 0
+    for run in range(RUNS_PER_OVEN):
+        call("POST", f"/ovens/{oven}/runs/{run}/slots", {"slots": slots}, key, 201, MAX_BODY)
+        now = call("GET", "/lots/big")["slots"]
+        assert now >= seen + SLOTS_PER_RUN and now % SLOTS_PER_RUN == 0, (seen, now)
+        seen = now
+
+
+def timed(what, action):
+    began = time.monotonic()
+    result = action()
+    print(f"{what}: {time.monotonic() - began:.3f} s")
+    return result
+
+
+server = start()
+try:
+    admin = call("POST", "/login", {"name": "admin", "password": PASSWORD})["token"]
+    keys = [
+        call("POST", f"/ovens/{oven}/keys", {"password": PASSWORD}, admin, 201)["key"]
+        for oven in OVENS
+    ]
+    with ThreadPoolExecutor(len(OVENS)) as pool:
+        timed("all the reports", lambda: list(pool.map(run_oven, OVENS, keys)))
+
+    records = len(OVENS) * RUNS_PER_OVEN * SLOTS_PER_RUN
+    big = call("GET", "/lots/big")
+    assert (big["loaded"], big["yield_bp"]) == (records * MAX_COUNT, 9999), big
+    call("POST", "/ovens/north/runs/x/slots", {"slots": []}, keys[0], 413, MAX_BODY + 1)
+
+    # An open board hears of a correction, and many boards then share one new summary.
+    stream = connect()
+    stream.request("GET", "/events")
+    events = stream.getresponse()
+    next_change(events)
+    call("PUT", "/ovens/north/runs/0/slots/0", {"version": 1, **outcome("big", 0)}, admin)
+    next_change(events)
+    with ThreadPoolExecutor(32) as pool:
+        read_big = lambda _: call("GET", "/lots/big")
+        boards = timed("32 boards after a change", lambda: list(pool.map(read_big, range(32))))
+    big = timed("a kept summary", lambda: call("GET", "/lots/big"))
+    assert big["good"] == (records - 1) * (MAX_COUNT - 1) and all(b == big for b in boards)
+
+    # The longest names, on the longest pages.
+    slots = [{"slot": n, **outcome(str(n).rjust(100, "<"), 1)} for n in range(5000)]
+    long_run = f"/ovens/north/runs/{'r' * 100}/slots"
+    call("POST", long_run, {"slots": slots}, keys[0], 201)
+    assert timed("the longest board", lambda: call("GET", "/?limit=500")).count("<progress") == 500
+    assert len(call("GET", "/lots?limit=500")["lots"]) == 500
+    for path in [long_run, "/lots/big/slots"]:
+        assert len(call("GET", f"{path}?limit=500", token=admin)["slots"]) == 500
+
+    server.kill()
+    server.wait()
+    server = timed("a restart", start)
+    assert {**call("GET", "/lots/big"), "computed_at": 0} == {**big, "computed_at": 0}
+    server.terminate()
+    assert server.wait(20) == 0, "the server didn't stop cleanly"
+finally:
+    server.kill()
