@@ -12,6 +12,10 @@ test "an admin adds inspectors and removes them, and an inspector can't" {
     expect new_inspector(ann, "cy").status() == 403
     expect bo.delete("/inspectors/{id}").status() == 403
 
+    admin_id =
+      anonymous().post("/login", `{"name":"admin","password":"admin password"}`).text_at("id")
+    expect admin.delete("/inspectors/{admin_id}").status() == 403
+
     first = admin.get("/inspectors?limit=2")
     expect first.int_at("inspectors.size") == 2
     expect admin.get("/inspectors?from={first.text_at("next")}").int_at("inspectors.size") == 1

@@ -28,4 +28,9 @@ pub data SlotRecord {
   correction: Correction? = none,
 }
 
-pub fn SlotRecord.reported(self) -> Outcome { @correction?.reported else @outcome }
+pub fn SlotRecord.reported(self) -> Outcome {
+  // The rules and the code both call this, so only this claim would notice a mistake in it.
+  claim if @correction is some(last) { result == last.reported } else { result == @outcome }
+
+  @correction?.reported else @outcome
+}

@@ -89,7 +89,12 @@ pub State is saved_state.Stored {
   }
 }
 
-fn State.has_records(self, lot: Str) -> Bool { @slots.count_by(it => it.lot, lot) > 0 }
+fn State.has_records(self, lot: Str) -> Bool {
+  // The rules and the code both call this, so only this claim would notice a mistake in it.
+  claim result == (@slots.rows_with(it => it.lot, lot).size() > 0)
+
+  @slots.count_by(it => it.lot, lot) > 0
+}
 
 fn State.is_revised_since(self, revision: Int, lot: Str) -> Bool {
   if @lots.get(lot) is some(row) { row.revision > revision } else { not @has_records(lot) }
