@@ -18,3 +18,29 @@
 5. Only an oven's own controller reports its slots, and only an inspector corrects them.
 6. A report or a correction that was acknowledged is never lost, or overwritten by someone who
    hadn't seen it.
+
+## Other rules
+- A slot is known by its oven, run and number. Two ovens may use the same run name, but one oven
+  can't use a name again for a later run. A run may be reported in several requests.
+- Names of ovens, runs and lots have 1 to 100 bytes, with no control characters and no space at
+  either end, and aren't `.` or `..`. They're compared exactly, so `l-7` and `L-7` are two lots.
+  Only a lot's name may have a slash, which is `%2F` in a path.
+- A count is 0 to 1,000,000,000, and a slot's number is 0 to 1,000,000. A report may have 1 MiB, and
+  can't list a slot twice.
+- A correction may move a record to another lot. A lot with no records left is off the board.
+- Records are never deleted. To void one, correct its counts to 0. It still counts in `slots` and
+  `runs`. A lot with nothing loaded has no yield, which is null in JSON.
+- A record shows what the controller first reported, and who corrected it last and when, even after
+  that inspector is removed. Corrections in between aren't kept.
+- A controller's retry is compared with its first report, so it never undoes a correction.
+- An oven may have several keys, so that one can be replaced without a gap. A key works until it's
+  revoked, and can do nothing but report its own oven's slots.
+- Admins come only from `ADMIN_NAME` and `ADMIN_PASSWORD`, and each name is used once. They're listed
+  with the inspectors, and can't be removed. An inspector who forgets their password is removed and
+  added again.
+- A summary's `computed_at` says when it was worked out. A restart, or a cache that's out of room,
+  has it worked out again with the same figures.
+- A lot that changes moves to the first page, so someone who is paging through the lots can miss it.
+- An open board catches up with a commit as soon as it can read the page again, and never goes back.
+  It also reads it every 15 seconds, and hides its figures if that fails or takes 10 seconds.
+- One address may have 100 event streams open. A board past that reads the page every 2 seconds.
