@@ -26,6 +26,7 @@ pub check Inspector { pub readonly name: Text }
 
 pub fn inspector(tx: Tx) -> Inspector {
   claim succeeds == (tx.members.get(tx.user_id) is not none)
+  claim if succeeds { result.name == tx.members.get(tx.user_id)?.name }
 
   member = tx.members.get(tx.user_id) else fail error.forbidden()
   Inspector { name: member.name }

@@ -8,7 +8,7 @@ import ./access
 import ./names { Name }
 import ./paging
 import ./slots { Outcome, SlotId, SlotNumber, SlotRecord, Version }
-import ./state { database }
+import ./state { State, database }
 
 pub fn add_routes(edit router: http.Router<Text>) {
   router.read("GET /ovens/:oven/runs/:run/slots", list_run)
@@ -32,6 +32,13 @@ fn add_report(
   run: Name,
   sent: RunReport,
 ) -> Response {
+  // What's saved is what was sent, under the path's oven and run.
+  claim before State.report(_, by, saved_run, slot, outcome, _) {
+    by.oven == oven
+      and saved_run == run
+      and sent.slots.any(item => item.slot == slot and item.outcome.value == outcome)
+  }
+
   error.check(
     Set.of(sent.slots.map(item => item.slot)).size == sent.slots.size,
     "a slot is listed twice",
@@ -61,6 +68,11 @@ fn correct(
   slot: SlotNumber,
   sent: SlotCorrection,
 ) -> Response {
+  // The version that's checked is the one that the inspector saw, and not just the latest.
+  claim before State.correct(_, _, id, seen, outcome, _) {
+    id == (oven, run, slot) and seen == sent.version and outcome == sent.outcome.value
+  }
+
   database.write(request, caller, (state, tx) => {
     id: SlotId = (oven, run, slot)
     record = state.correct(access.inspector(tx), id, sent.version, sent.outcome.value, tx.now)

@@ -121,8 +121,14 @@ pub fn State.report(
       and identical(self, old self)
       and if succeeds { not result }
   } else {
-    succeeds and result and @slots.row((by.oven, run, slot))?.outcome == outcome
+    succeeds
+      and result
+      and @slots.row((by.oven, run, slot))
+        == SlotRecord { outcome, reported_at: now, version: 1, correction: none }
   }
+
+  // Every other lot keeps its revision, and so its summary.
+  claim every lot: Text { lot == outcome.lot or @lots.row(lot) == (old @lots).row(lot) }
 
   id: SlotId = (by.oven, run, slot)
   if @slots.get(id) is some(record) {
@@ -147,6 +153,19 @@ pub fn State.correct(
   claim succeeds == ((old @slots).row(id)?.version == seen)
   claim if succeeds { @slots.row(id) == result and result.outcome == outcome }
   claim @slots.differs_only_at(old @slots, id)
+  claim if fails { identical(self, old self) }
+  claim if succeeds and (old @slots).row(id) is some(earlier) {
+    result.version == earlier.version + 1
+      and result.reported_at == earlier.reported_at
+      and result.correction == Correction { by: by.name, at: now, reported: earlier.reported() }
+  }
+
+  // Every other lot keeps its revision, and so its summary.
+  claim every lot: Text {
+    lot == outcome.lot
+      or lot == (old @slots).row(id)?.outcome.lot
+      or @lots.row(lot) == (old @lots).row(lot)
+  }
 
   // No slot is counted twice, or dropped.
   claim @slots.size() == old @slots.size()
