@@ -4,7 +4,7 @@ import format
 import json { Json }
 import server/http { Request, Response, SignedIn }
 import server/verbs { Verbs }
-import ./access
+import ./access { Controller }
 import ./names { Name }
 import ./paging
 import ./slots { Outcome, SlotId, SlotNumber, SlotRecord, Version }
@@ -39,6 +39,8 @@ fn add_report(
       and sent.slots.any(item => item.slot == slot and item.outcome.value == outcome)
   }
 
+  claim before save_slots(_, _, _, items, _) { items == sent.slots }
+
   error.check(
     Set.of(sent.slots.map(item => item.slot)).size == sent.slots.size,
     "a slot is listed twice",
@@ -46,15 +48,43 @@ fn add_report(
   )
 
   database.write(request, caller, (state, tx) => {
-    controller = access.controller(tx, caller, oven)
-    var added = 0
-    for item in sent.slots {
-      if state.report(controller, run, item.slot, item.outcome.value, tx.now) { added += 1 }
-    }
-
-    status: u16 = if added > 0 { 201 } else { 200 }
-    http.json_of(status, Receipt { added, repeated: sent.slots.size - added })
+    receipt = save_slots(edit state, access.controller(tx, caller, oven), run, sent.slots, tx.now)
+    status: u16 = if receipt.added > 0 { 201 } else { 200 }
+    http.json_of(status, receipt)
   })
+}
+
+fn save_slots(
+  edit state: State,
+  by: Controller,
+  run: Name,
+  items: [SlotReport],
+  now: Moment,
+) -> Receipt {
+  // A receipt means that every slot is on record as it was sent.
+  claim if succeeds {
+    every item in items { is_saved(state, by.oven, run, item) }
+  }
+
+  claim if succeeds {
+    result.added == state.slots.size() - old state.slots.size()
+      and result.added + result.repeated == items.size
+  }
+
+  var added = 0
+  for done, item in items {
+    invariant every earlier in items[..done] { is_saved(state, by.oven, run, earlier) }
+    invariant added == state.slots.size() - old state.slots.size()
+
+    if state.report(by, run, item.slot, item.outcome.value, now) { added += 1 }
+  }
+
+  Receipt { added, repeated: items.size - added }
+}
+
+spec fn is_saved(state: State, oven: Text, run: Text, item: SlotReport) -> Bool {
+  state.slots.row((oven, run, item.slot)) is some(record)
+    and record.reported() == item.outcome.value
 }
 
 // `version` is that of the record that the inspector saw.
