@@ -64,6 +64,16 @@ pub State is saved_state.Stored {
     kept_versions_rise = tx.keeps_rule("a corrected record gets a new version", versions_rise)
     proved require kept_versions_rise
 
+    // A key has no account, so it can't correct a record.
+    inspector = tx.members.get(tx.user_id)?.name
+    is_signed = slots.all_changes(before.slots, (_, old_record, new_record) => {
+      old_record is none
+        or (new_record?.correction is some(last) and last.by == inspector and last.at == tx.now)
+    })
+
+    kept_is_signed = tx.keeps_rule("a correction names the inspector who made it", is_signed)
+    proved require kept_is_signed
+
     lots_stay =
       lots.all_changes(before.lots, (id, _, lot) => lot is not none or not after.has_records(id))
     kept_lots_stay = tx.keeps_rule("a lot stays on the board while it has records", lots_stay)

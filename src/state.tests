@@ -1,9 +1,12 @@
 // These tests break each rule in `State.rules` on purpose. The routes never do, so nothing else
 // would notice if a rule were weakened or removed.
+import server/members
 
-// Returns the name of the first rule that the edit breaks.
-fn broken_rule(before: State, role: Int, make_edit: fn(edit State)) -> Text? {
+// Returns the name of the first rule that the edit breaks. Ann makes it, or else an oven's key.
+fn broken_rule(before: State, role: Int, by_key: Bool = false, make_edit: fn(edit State)) -> Text? {
   var after = copy before, tx = saved_state.fake_tx("someone", Moment.epoch(), role)
+  ann = members.add_account(edit tx, "ann", members.no_password(), database).to_member()
+  if not by_key { saved_state.act_as(edit tx, ann.id) }
   make_edit(edit after)
   saved_state.run_rules(before, after, edit tx)
   (tx.broken_rule?.text()).map(line => copy Str(line))
@@ -85,6 +88,34 @@ test "a correction ends the summaries of both its lots" {
 test "a corrected record gets a new version" {
   expect broken_rule(with_one_slot(), 0, state => move_slot(edit state, 1, ["A", "B"]))
     == "a corrected record gets a new version"
+}
+
+test "a correction names the inspector who made it" {
+  rule = "a correction names the inspector who made it"
+  expect broken_rule(State {}, 0, by_key: true, add_slot) is none
+  expect broken_rule(with_one_slot(), 0, by_key: true, state => move_slot(edit state, 2, [
+    "A", "B",
+  ])) == rule
+
+  signed = Correction { by: "ann", at: Moment.epoch(), reported: outcome("A", 9) }
+  expect broken_by_signing(signed) is none
+  expect broken_by_signing(none) == rule
+  expect broken_by_signing(Correction { ..signed, by: "bo" }) == rule
+  expect broken_by_signing(Correction { ..signed, at: Moment.epoch() + 1s }) == rule
+}
+
+fn broken_by_signing(correction: Correction?) -> Text? {
+  record = SlotRecord {
+    outcome: outcome("A", 9),
+    reported_at: Moment.epoch(),
+    version: 2,
+    correction,
+  }
+
+  broken_rule(with_one_slot(), 0, state => {
+    state.slots.put(slot_id, record)
+    state.revise("A")
+  })
 }
 
 test "a lot stays on the board while it has records" {
