@@ -52,6 +52,9 @@ fn summarize(state: State, lot: Str, revision: Int, now: Moment) -> Summary {
   claim result.good == total(records_of(state, lot), outcome => outcome.good)
   claim result.scrap == total(records_of(state, lot), outcome => outcome.scrap)
   claim result.rework == total(records_of(state, lot), outcome => outcome.rework)
+  claim result.slots == records_of(state, lot).size()
+  claim result.runs == runs_of(records_of(state, lot)).size()
+  claim result.lot == lot and result.revision == revision
 
   // The records in those totals are all of the lot's, and no others.
   claim every id: SlotId {
@@ -75,6 +78,12 @@ fn summarize(state: State, lot: Str, revision: Int, now: Moment) -> Summary {
       == total(records_of(state, lot), outcome => outcome.scrap)
     invariant totals.rework + total(left, outcome => outcome.rework)
       == total(records_of(state, lot), outcome => outcome.rework)
+    invariant slots + left.size() == records_of(state, lot).size()
+    invariant every id: SlotId {
+      if records_of(state, lot).has(id) and not left.has(id) { runs.has((id.0, id.1)) }
+    }
+
+    invariant every run in runs { runs_of(records_of(state, lot)).has(run) }
 
     proof taking_one(left, row.key(), outcome => outcome.loaded)
     proof taking_one(left, row.key(), outcome => outcome.good)
@@ -104,6 +113,11 @@ fn summarize(state: State, lot: Str, revision: Int, now: Moment) -> Summary {
 
 spec fn records_of(state: State, lot: Str) -> SpecMap<SlotId, SlotRecord> {
   state.slots.rows_with(it => it.lot, lot)
+}
+
+// The oven and the run of each record, with none listed twice.
+spec fn runs_of(records: SpecMap<SlotId, SlotRecord>) -> SpecSet<(Text, Text)> {
+  SpecSet.of(records.keys().map(id => (id.0, id.1)))
 }
 
 proof fn taking_one(
