@@ -79,8 +79,7 @@ pub State is saved_state.Stored {
     kept_lots_stay = tx.keeps_rule("a lot stays on the board while it has records", lots_stay)
     proved require kept_lots_stay
 
-    // Together, these two mean that a lot and a revision stand for one set of records for good,
-    // which is what the cache of summaries relies on.
+    // These two guard each write with what `revision_fixes_records` needs.
     only_forward = revision >= before.revision and lots.all_changes(before.lots, (_, _, lot) => {
       lot is not some(changed) or before.revision < changed.revision <= revision
     })
@@ -96,12 +95,72 @@ pub State is saved_state.Stored {
 
     kept_summary_ends = tx.keeps_rule("a change to a record ends its lot's summary", summary_ends)
     proved require kept_summary_ends
+
+    // The `if` leaves out only the tests that break a rule on purpose.
+    if not tx.skips_proof {
+      proved require if before.is_valid() { after.is_valid() }
+      proved require if before.is_valid() { after.follows(before) }
+    }
   }
+}
+
+pub spec fn State.records_of(self, lot: Str) -> SpecMap<SlotId, SlotRecord> {
+  @slots.rows_with(it => it.lot, lot)
+}
+
+// The record at `id`, if it's one of this lot's.
+pub spec fn State.record_in(self, lot: Text, id: SlotId) -> SlotRecord? {
+  if @slots.row(id)?.outcome.lot == lot { @slots.row(id) } else { none }
+}
+
+// Every record's lot is listed, and no lot has a revision that's still to be given out.
+pub spec fn State.is_valid(self) -> Bool {
+  is_listed = every id: SlotId {
+    if @slots.row(id) is some(record) { @lots.row(record.outcome.lot) is not none }
+  }
+
+  is_listed and every lot: Text {
+    if @lots.row(lot) is some(row) { row.revision <= @revision }
+  }
+}
+
+// Each lot either has a revision that was given out after `earlier`, or is just as it was then.
+pub spec fn State.follows(self, earlier: State) -> Bool {
+  @revision >= earlier.revision and every lot: Text {
+    if @lots.row(lot) is some(row) and row.revision <= earlier.revision {
+      earlier.lots.row(lot) == row
+        and every id: SlotId { @record_in(lot, id) == earlier.record_in(lot, id) }
+    }
+  }
+}
+
+// With the last lines of `rules`, these two show that every state that the server is ever in is
+// valid, and follows all the ones before it.
+pub proof fn new_state_is_valid() { claim State {}.is_valid() }
+
+pub proof fn follows_through(first: State, second: State, third: State) {
+  require second.follows(first), third.follows(second)
+  claim first.follows(first) and third.follows(first)
+}
+
+// A lot and a revision stand for one set of records for good, even if the lot has left the board
+// and come back. The cache of summaries relies on that.
+pub proof fn revision_fixes_records(earlier: State, later: State, lot: Text) {
+  require earlier.is_valid(), later.follows(earlier)
+  require earlier.lots.row(lot) is not none, later.lots.row(lot) == earlier.lots.row(lot)
+  claim every id: SlotId { later.record_in(lot, id) == earlier.record_in(lot, id) }
 }
 
 fn State.has_records(self, lot: Str) -> Bool {
   // The rules and the code both call this, so only this claim would notice a mistake in it.
-  claim result == (@slots.rows_with(it => it.lot, lot).size() > 0)
+  claim result == (@records_of(lot).size() > 0)
+  claim every id: SlotId {
+    if @records_of(lot).has(id) { result }
+  }
+
+  claim every id: SlotId {
+    if @slots.row(id)?.outcome.lot == lot { result }
+  }
 
   @slots.count_by(it => it.lot, lot) > 0
 }

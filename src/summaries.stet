@@ -48,17 +48,17 @@ pub fn current(request: http.Request, state: Frozen<State>, lot: Str) -> Summary
 }
 
 fn summarize(state: State, lot: Str, revision: Int, now: Moment) -> Summary {
-  claim result.loaded == total(records_of(state, lot), outcome => outcome.loaded)
-  claim result.good == total(records_of(state, lot), outcome => outcome.good)
-  claim result.scrap == total(records_of(state, lot), outcome => outcome.scrap)
-  claim result.rework == total(records_of(state, lot), outcome => outcome.rework)
-  claim result.slots == records_of(state, lot).size()
-  claim result.runs == runs_of(records_of(state, lot)).size()
+  claim result.loaded == total(state.records_of(lot), outcome => outcome.loaded)
+  claim result.good == total(state.records_of(lot), outcome => outcome.good)
+  claim result.scrap == total(state.records_of(lot), outcome => outcome.scrap)
+  claim result.rework == total(state.records_of(lot), outcome => outcome.rework)
+  claim result.slots == state.records_of(lot).size()
+  claim result.runs == runs_of(state.records_of(lot)).size()
   claim result.lot == lot and result.revision == revision
 
   // The records in those totals are all of the lot's, and no others.
   claim every id: SlotId {
-    records_of(state, lot).get(id)
+    state.records_of(lot).get(id)
       == if state.slots.row(id)?.outcome.lot == lot { state.slots.row(id) } else { none }
   }
 
@@ -66,24 +66,24 @@ fn summarize(state: State, lot: Str, revision: Int, now: Moment) -> Summary {
   claim if result.yield_bp is some(points) { points == result.good * 10_000 / result.loaded }
 
   // What has been added so far, and the records that are left, make up the whole.
-  spec var left = records_of(state, lot)
+  spec var left = state.records_of(lot)
   var totals = Totals {}, runs = Set<(Text, Text)>(), slots = 0
   for row in state.slots.all_with_key(it => it.lot, lot) {
     invariant every id: SlotId { left.get(id) == _rest.rows_left().get(id) }
     invariant totals.loaded + total(left, outcome => outcome.loaded)
-      == total(records_of(state, lot), outcome => outcome.loaded)
+      == total(state.records_of(lot), outcome => outcome.loaded)
     invariant totals.good + total(left, outcome => outcome.good)
-      == total(records_of(state, lot), outcome => outcome.good)
+      == total(state.records_of(lot), outcome => outcome.good)
     invariant totals.scrap + total(left, outcome => outcome.scrap)
-      == total(records_of(state, lot), outcome => outcome.scrap)
+      == total(state.records_of(lot), outcome => outcome.scrap)
     invariant totals.rework + total(left, outcome => outcome.rework)
-      == total(records_of(state, lot), outcome => outcome.rework)
-    invariant slots + left.size() == records_of(state, lot).size()
+      == total(state.records_of(lot), outcome => outcome.rework)
+    invariant slots + left.size() == state.records_of(lot).size()
     invariant every id: SlotId {
-      if records_of(state, lot).has(id) and not left.has(id) { runs.has((id.0, id.1)) }
+      if state.records_of(lot).has(id) and not left.has(id) { runs.has((id.0, id.1)) }
     }
 
-    invariant every run in runs { runs_of(records_of(state, lot)).has(run) }
+    invariant every run in runs { runs_of(state.records_of(lot)).has(run) }
 
     proof taking_one(left, row.key(), outcome => outcome.loaded)
     proof taking_one(left, row.key(), outcome => outcome.good)
@@ -109,10 +109,6 @@ fn summarize(state: State, lot: Str, revision: Int, now: Moment) -> Summary {
     revision,
     computed_at: now,
   }
-}
-
-spec fn records_of(state: State, lot: Str) -> SpecMap<SlotId, SlotRecord> {
-  state.slots.rows_with(it => it.lot, lot)
 }
 
 // The oven and the run of each record, with none listed twice.
