@@ -1,10 +1,12 @@
 // Each lot's summary across all its runs, which is kept until one of its records changes.
+part proofs/summaries
+
 import json { Json }
 import server/cached
 import server/http
 import ./paging
 import ./slots { Outcome, SlotId, SlotRecord }
-import ./state { State }
+import ./state { State, revision_fixes_records }
 import ./yields { BasisPoints, Totals }
 
 pub data Summary {
@@ -25,45 +27,94 @@ pub Summary is Json { writes_null = true }
 pub data Board { lots: List<Summary>, next: Text? }
 pub Board is Json { writes_null = true }
 
+// The summary has this state's revision of its lot, and the figures of the lot's records there.
+pub spec fn Summary.is_of(self, state: State) -> Bool {
+  state.lots.row(@lot)?.revision == @revision and @adds_up(state.records_of(@lot))
+}
+
+spec fn Summary.adds_up(self, records: SpecMap<SlotId, SlotRecord>) -> Bool {
+  @loaded == total(records, outcome => outcome.loaded)
+    and @good == total(records, outcome => outcome.good)
+    and @scrap == total(records, outcome => outcome.scrap)
+    and @rework == total(records, outcome => outcome.rework)
+    and @slots == records.size()
+    and @runs == runs_of(records).size()
+    and (@yield_bp is none) == (@loaded == 0)
+    and if @yield_bp is some(points) and @loaded != 0 { points == @good * 10_000 / @loaded }
+}
+
+// The server was in both states, at some time. Either may be first, since a slow request can get a
+// summary that a later one worked out.
+spec fn share_history(a: State, b: State) -> Bool {
+  a.is_valid() and b.is_valid() and (a.follows(b) or b.follows(a))
+}
+
 // One page of the lots, with the latest to change first. It's all from one `state`, so a record
 // that a correction moves is never shown in two lots.
 pub fn board(request: http.Request, state: Frozen<State>, wanted: paging.Wanted) -> Board {
+  claim before current(_, asked_of, _) { identical(asked_of, state) }
+  claim if succeeds {
+    every summary in result.lots { is_current(summary, state) }
+  }
+
   page =
     state.lots.all_by(it => it.revision).reversed().page(wanted.from, wanted.limit, (lot, _) => lot)
   lots = page.items.map(lot => current(request, state, lot) else panic("the lot is in this state"))
   Board { lots, next: page.next }
 }
 
+// Whichever of the server's states the summary was worked out from, it's right for this one.
+spec fn is_current(summary: Summary, state: State) -> Bool {
+  state.lots.row(summary.lot)?.revision == summary.revision and every source: State {
+    if summary.is_of(source) and share_history(source, state) { summary.is_of(state) }
+  }
+}
+
 data Question is Json { lot: Text, revision: Int }
 
 // Returns none if the lot has no records. An entry's key has the lot's revision, so a change ends
-// it by committing, and there's no later step that a crash or a race could skip. The revision and
-// the records have to come from the same `state`.
+// it by committing, and there's no later step that a crash or a race could skip.
 pub fn current(request: http.Request, state: Frozen<State>, lot: Str) -> Summary? {
+  claim if succeeds { (result is none) == (state.lots.row(lot) is none) }
+  claim if succeeds and result is some(summary) {
+    summary.lot == lot and is_current(summary, state)
+  }
+
+  // The cache is asked for this lot at this revision, and is only ever given that summary.
+  claim before cached.any_answer<Question, Summary>(_, _, question, _) {
+    question.lot == lot and question.revision == state.lots.row(lot)?.revision
+  }
+
+  claim if succeeds and result is some(summary) {
+    last cached.any_answer<Question, Summary> returned kept and kept == summary
+  }
+
   revision = try state.lots.get(lot)?.revision
-  cached.any_answer("lot_summaries", forever, Question { lot, revision }, () => {
+  summary = cached.any_answer("lot_summaries", forever, Question { lot, revision }, () => {
+    claim if succeeds {
+      result.lot == lot and result.revision == revision and result.adds_up(state.records_of(lot))
+    }
+
     now = Clock.now()
     request.compute(() => summarize(state, lot, revision, now))
   })
+
+  if summary.lot != lot or summary.revision != revision { panic("the cache gave another answer") }
+  prove every source: State {
+    if summary.is_of(source) and share_history(source, state) { summary.is_of(state) }
+  } by {
+    carries_over(summary, source, state)
+  }
+
+  summary
 }
 
 fn summarize(state: State, lot: Str, revision: Int, now: Moment) -> Summary {
-  claim result.loaded == total(state.records_of(lot), outcome => outcome.loaded)
-  claim result.good == total(state.records_of(lot), outcome => outcome.good)
-  claim result.scrap == total(state.records_of(lot), outcome => outcome.scrap)
-  claim result.rework == total(state.records_of(lot), outcome => outcome.rework)
-  claim result.slots == state.records_of(lot).size()
-  claim result.runs == runs_of(state.records_of(lot)).size()
   claim result.lot == lot and result.revision == revision
+  claim result.adds_up(state.records_of(lot))
 
   // The records in those totals are all of the lot's, and no others.
-  claim every id: SlotId {
-    state.records_of(lot).get(id)
-      == if state.slots.row(id)?.outcome.lot == lot { state.slots.row(id) } else { none }
-  }
-
-  claim (result.yield_bp is none) == (result.loaded == 0)
-  claim if result.yield_bp is some(points) { points == result.good * 10_000 / result.loaded }
+  claim every id: SlotId { state.records_of(lot).get(id) == state.record_in(lot, id) }
 
   // What has been added so far, and the records that are left, make up the whole.
   spec var left = state.records_of(lot)
@@ -114,16 +165,6 @@ fn summarize(state: State, lot: Str, revision: Int, now: Moment) -> Summary {
 // The oven and the run of each record, with none listed twice.
 spec fn runs_of(records: SpecMap<SlotId, SlotRecord>) -> SpecSet<(Text, Text)> {
   SpecSet.of(records.keys().map(id => (id.0, id.1)))
-}
-
-proof fn taking_one(
-  records: SpecMap<SlotId, SlotRecord>,
-  id: SlotId,
-  count: pure fn(Outcome) -> Int,
-) {
-  claim if records.get(id) is some(record) {
-    total(records, count) == total(records.without(id), count) + count(record.outcome)
-  }
 }
 
 spec fn total(records: SpecMap<SlotId, SlotRecord>, count: pure fn(Outcome) -> Int) -> Int {
