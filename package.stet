@@ -6,4 +6,6 @@ limits src/main.stet
   may read $BACKUP_SENT
   // `including` lets an operator link a subfolder to another disk, which they name in MORE_DATA.
   may edit ($DATA or data) including $MORE_DATA
+  // A second cache could keep a summary past its lot's revision.
+  only src/summaries may use server/cached
   nobody may use saved_state.Tx.skip_proof

@@ -1,9 +1,10 @@
 // The routes for lots' summaries, which anyone may see.
 import error
 import server/http { Anyone, Request, WithSlashes }
+import server/saved_state
 import server/verbs { Verbs }
 import ./paging
-import ./state { database }
+import ./state { State, database }
 import ./summaries { Board, Summary }
 
 pub fn add_routes(edit router: http.Router<Text>) {
@@ -12,9 +13,20 @@ pub fn add_routes(edit router: http.Router<Text>) {
 }
 
 fn list(_: Anyone, request: Request, wanted: paging.Wanted) -> Board {
+  claim if succeeds {
+    last saved_state.Database<State>.state returned state
+      and every summary in result.lots { summaries.is_current(summary, state) }
+  }
+
   summaries.board(request, database.state(), wanted)
 }
 
 fn show(_: Anyone, request: Request, lot: WithSlashes) -> Summary {
+  claim if succeeds {
+    last saved_state.Database<State>.state returned state
+      and result.lot == lot.text
+      and summaries.is_current(result, state)
+  }
+
   error.found(summaries.current(request, database.state(), lot.text))
 }

@@ -13,8 +13,14 @@ import ./accounts
 import ./lots
 import ./ovens
 import ./runs
-import ./state { database }
+import ./state { State, database }
 import ./wall
+import ./summaries
+
+// Every route takes its summaries from a state that it read after the request arrived.
+claim before summaries.current(_, state, _) inside http.run_route {
+  last saved_state.Database<State>.state returned read and identical(read, state)
+}
 
 fn add_routes(edit router: http.Router<Text>) {
   accounts.add_routes(edit router)

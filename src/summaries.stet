@@ -64,7 +64,7 @@ pub fn board(request: http.Request, state: Frozen<State>, wanted: paging.Wanted)
 }
 
 // Whichever of the server's states the summary was worked out from, it's right for this one.
-spec fn is_current(summary: Summary, state: State) -> Bool {
+pub spec fn is_current(summary: Summary, state: State) -> Bool {
   state.lots.row(summary.lot)?.revision == summary.revision and every source: State {
     if summary.is_of(source) and share_history(source, state) { summary.is_of(state) }
   }

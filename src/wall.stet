@@ -2,10 +2,11 @@
 import markup
 import server/http { Anyone, Request, Response }
 import server/page
+import server/saved_state
 import server/updates
 import server/verbs { Verbs }
 import ./paging
-import ./state { database }
+import ./state { State, database }
 import ./summaries { Summary }
 import ./yields { BasisPoints }
 
@@ -24,6 +25,10 @@ fn watch(_: Anyone, edit out: http.Stream, request: Request) {
 }
 
 fn show(_: Anyone, request: Request, wanted: paging.Wanted) -> Response {
+  claim before row(summary) {
+    last saved_state.Database<State>.state returned state and summaries.is_current(summary, state)
+  }
+
   board = summaries.board(request, database.state(), wanted)
   rows = board.lots.map(summary => row(summary))
   footer: Html = if board.next is some(next) {
