@@ -1,71 +1,338 @@
-// Compares the server with a plain model, written from SPEC.md, that has no cache and no index.
+// Compares the server with a plain model, written from SPEC.md and NOTES.md, that has no cache and
+// no index.
 import json
-import server/scenarios { anonymous, kill, start }
-import ./plant { controller, log_in, report, slot, with_server }
+import server/scenarios { OpenStream, TestClient, anonymous, kill, power_loss, start }
+import ./plant { controller, inspector, log_in, slot, with_server }
 
 with scenarios
 
 type OvenName = north | south
 type LotName = a | b | c
+type Person = admin | ann
 type Few = Int where 0 <= it <= 1
 type Parts = Int where 0 <= it <= 7
 
-data Place { oven: OvenName, run: Few, slot: Few }
-data Counts { lot: LotName, good: Parts, scrap: Parts, rework: Parts, uncounted: Few }
+// With -1, a slot has one more part counted than was loaded.
+type Uncounted = Int where -1 <= it <= 3
 
-// The first step at a place reports it, and later ones correct it.
-data Step { place: Place, counts: Counts }
+data Place { oven: OvenName, run: Few, slot: Few }
+data Counts { lot: LotName, good: Parts, scrap: Parts, rework: Parts, uncounted: Uncounted }
 
 fn Counts.loaded(self) -> Int { @good + @scrap + @rework + @uncounted }
 
-fn expect_board(records: Map<Place, Counts>) {
-  board = anonymous().get("/lots")
-  expect board.int_at("lots.size") == Set.of(records.values().map(counts => counts.lot)).size
-  for lot in LotName.all {
-    own = records.values().filter(counts => counts.lot == lot)
-    if own.is_empty() { continue }
-    runs =
-      Set.of(records.filter((_, counts) => counts.lot == lot).keys().map(at => (at.oven, at.run)))
-    (loaded, good) = (own.sum(counts => counts.loaded()), own.sum(counts => Int(counts.good)))
-    (scrap, rework) = (own.sum(counts => Int(counts.scrap)), own.sum(counts => Int(counts.rework)))
-    points = if loaded == 0 { "null" } else { "{good * 10_000 / loaded}" }
-    expect board.contains(
-      "\"lot\":\"{lot.name}\",\"yield_bp\":{points},\"loaded\":{loaded},\"good\":{good},"
-        + "\"scrap\":{scrap},\"rework\":{rework},\"runs\":{runs.size},\"slots\":{own.size},"
-    )
+// One slot of a report. With `repeats`, a slot that has a record is sent as it was the first time.
+data Line { slot: Few, counts: Counts, repeats: Bool = false }
+type Lines = List<Line> where it.size <= 3
+data Report { oven: OvenName, run: Few, lines: Lines }
+
+// How far a correction's version is from the record's.
+type Lead = Int where -1 <= it <= 1
+
+type Step =
+  | save(Place, Counts)  // Reports a new slot, or corrects one that has a record.
+  | report(Report)
+  | report_with_other_key(Report)
+  | retry(Parts)  // Sends an earlier report again.
+  | correct(Person, Place, Lead, Counts)
+  | correct_with_key(Place, Counts)
+  | restart(Bool)  // True if the power is lost.
+
+data Record { counts: Counts, reported: Counts, version: Int = 1, corrector: Person? = none }
+
+type Model {
+  records: Map<Place, Record> = Map(),
+  reports: List<Report> = [],
+
+  // How many requests have changed something, and which of them last changed each lot.
+  changes: Int = 0,
+  changed_by: Map<LotName, Int> = Map(),
+}
+
+fn Model.note_change(edit self, lots: [LotName]) {
+  if not lots.is_empty() { @changes += 1 }
+  for lot in lots { @changed_by[lot] = @changes }
+}
+
+// Returns the status that the report should get, and how many records it adds.
+fn Model.report(edit self, sent: Report, has_own_key: Bool) -> (Int, Int) {
+  is_possible = sent.lines.all(line => line.counts.uncounted >= 0)
+  lists_twice = Set.of(sent.lines.map(line => line.slot)).size < sent.lines.size
+  if not is_possible or lists_twice { return (400, 0) }
+  if not has_own_key { return (403, 0) }
+
+  var added = List<(Place, Counts)>()
+  for line in sent.lines {
+    place = Place { oven: sent.oven, run: sent.run, slot: line.slot }
+    if @records.get(place) is some(record) {
+      if record.reported != line.counts { return (409, 0) }
+    } else {
+      added.push((place, line.counts))
+    }
+  }
+
+  for (place, counts) in added { @records[place] = Record { counts, reported: counts } }
+  @note_change(added.map(((_, counts)) => counts.lot))
+  (if added.is_empty() { 200 } else { 201 }, added.size)
+}
+
+// Returns the status that the correction should get.
+fn Model.correct(edit self, by: Person, place: Place, version: Int, counts: Counts) -> Int {
+  if counts.uncounted < 0 or version < 1 { return 400 }
+  was = copy @records.get(place) else return 404
+  if version != was.version { return 409 }
+  @records[place] = Record { ..was, counts, version: version + 1, corrector: by }
+  @note_change([was.counts.lot, counts.lot])
+  200
+}
+
+fn Model.version_at(self, place: Place) -> Int { @records.get(place)?.version else 1 }
+
+// The model, and the clients of the server that it's compared with.
+type Plant {
+  model: Model = Model {},
+  people: List<TestClient>,
+  ovens: List<TestClient>,
+  events: OpenStream,
+
+  // Each lot's summary when it was last read, since the server started.
+  seen: Map<LotName, Text> = Map(),
+}
+
+fn open_events() -> OpenStream {
+  events = anonymous().stream("/events")
+  expect events.next(100ms).header("event") == "changed"
+  events
+}
+
+fn Plant.report(edit self, sent: Report, has_own_key: Bool = true) -> Int {
+  lines = sent.lines.map(line => {
+    Counts { lot, good, scrap, rework, .. } = line.counts
+    slot(line.slot, lot.name, line.counts.loaded(), good, scrap, rework)
+  })
+
+  var client = copy @ovens[if has_own_key { Int(sent.oven) } else { 1 - Int(sent.oven) }]
+  path = "/ovens/{sent.oven.name}/runs/{sent.run}/slots"
+  reply = client.post(path, `{"slots":[` + lines.join(",") + "]}")
+  (status, added) = @model.report(sent, has_own_key)
+  expect reply.status() == status
+  if status < 300 {
+    expect reply.int_at("added") == added and reply.int_at("repeated") == lines.size - added
+  }
+
+  @model.reports.push(sent)
+  status
+}
+
+fn send_correction(by: TestClient, place: Place, version: Int, counts: Counts) -> Int {
+  body = json.object()
+    .put("version", version)
+    .put("lot", counts.lot.name)
+    .put("loaded", counts.loaded())
+    .put("good", counts.good)
+    .put("scrap", counts.scrap)
+    .put("rework", counts.rework)
+  by.put("/ovens/{place.oven.name}/runs/{place.run}/slots/{place.slot}", body.finish()).status()
+}
+
+fn Plant.correct(edit self, by: Person, place: Place, lead: Lead, counts: Counts) -> Int {
+  version = @model.version_at(place) + lead
+  status = @model.correct(by, place, version, counts)
+  expect send_correction(@people[Int(by)], place, version, counts) == status
+  status
+}
+
+// Returns the status of the step's request, or 0 if it made none.
+fn Plant.take_step(edit self, step: Step) -> Int {
+  match step {
+    :save(place, drawn) => {
+      counts = Counts { ..drawn, uncounted: max(drawn.uncounted, 0) }
+      if @model.records.has(place) { return @correct(:admin, place, 0, counts) }
+      @report(Report {
+        oven: place.oven,
+        run: place.run,
+        lines: [Line { slot: place.slot, counts }],
+      })
+    }
+    :report(sent) => {
+      lines = sent.lines.map(line => {
+        first = @model.records.get(Place { oven: sent.oven, run: sent.run, slot: line.slot })
+        if line.repeats and first is some(record) {
+          Line { ..line, counts: record.reported }
+        } else {
+          line
+        }
+      })
+
+      @report(Report { ..sent, lines })
+    }
+    :report_with_other_key(sent) => @report(sent, has_own_key: false)
+    :retry(which) => {
+      if @model.reports.is_empty() { return 0 }
+      @report(@model.reports[which % @model.reports.size])
+    }
+    :correct(by, place, lead, counts) => @correct(by, place, lead, counts)
+    :correct_with_key(place, counts) => {
+      expect send_correction(@ovens[Int(place.oven)], place, @model.version_at(place), counts)
+        == 401
+      401
+    }
+    :restart(loses_power) => {
+      @events.close()
+      if loses_power { power_loss() } else { kill() }
+      start([])
+      @events = open_events()
+      @seen.clear()
+      0
+    }
   }
 }
 
-test "the board matches the model after every step, and after a restart" (steps: [Step; 16]) {
-  with_server(() => {
-    admin = log_in("admin")
-    ovens = OvenName.all.map(oven => controller(admin, oven.name))
-    var records = Map<Place, Counts>(), versions = Map<Place, Int>()
-    for step in steps {
-      Step { place, counts } = step
-      Counts { lot, good, scrap, rework, .. } = counts
-      if versions.get(place) is some(version) {
-        body = json.object()
-          .put("version", version)
-          .put("lot", lot.name)
-          .put("loaded", counts.loaded())
-          .put("good", good)
-          .put("scrap", scrap)
-          .put("rework", rework)
-        path = "/ovens/{place.oven.name}/runs/{place.run}/slots/{place.slot}"
-        expect admin.put(path, body.finish()).status() == 200
-      } else {
-        sent = slot(place.slot, lot.name, counts.loaded(), good, scrap, rework)
-        expect report(ovens[Int(place.oven)], "{place.run}", [sent]).status() == 201
+// The start of the lot's summary as JSON, and its row on the wall.
+fn expected_figures(lot: LotName, records: Map<Place, Record>) -> (Text, Text) {
+  own = records.values().map(record => record.counts)
+  runs = Set.of(records.keys().map(at => (at.oven, at.run))).size
+  (loaded, good) = (own.sum(counts => counts.loaded()), own.sum(counts => Int(counts.good)))
+  (scrap, rework) = (own.sum(counts => Int(counts.scrap)), own.sum(counts => Int(counts.rework)))
+  points = if loaded == 0 { "null" } else { "{good * 10_000 / loaded}" }
+  gauge = if loaded == 0 {
+    "nothing loaded"
+  } else {
+    "<b>{points}</b> <progress max='10000' value='{points}'></progress>"
+  }
+
+  cells = [loaded, good, scrap, rework, runs].map(count => "<td>{count}</td>").join("")
+  (
+    "\{\"lot\":\"{lot.name}\",\"yield_bp\":{points},\"loaded\":{loaded},\"good\":{good},"
+      + "\"scrap\":{scrap},\"rework\":{rework},\"runs\":{runs},\"slots\":{own.size},",
+    "<th>{lot.name}</th><td>{gauge}</td>{cells}</tr>",
+  )
+}
+
+fn counts_json(counts: Counts) -> Text {
+  "\"lot\":\"{counts.lot.name}\",\"loaded\":{counts.loaded()},\"good\":{counts.good},"
+    + "\"scrap\":{counts.scrap},\"rework\":{counts.rework}"
+}
+
+fn Plant.expect_records(self, lot: LotName, records: Map<Place, Record>) {
+  listed = @people[0].get("/lots/{lot.name}/slots")
+  expect listed.int_at("slots.size") == records.size
+  for i, place in records.keys().sorted_by(at => (Int(at.oven), at.run, at.slot)) {
+    record = records[place]
+    expect listed.json_at("slots.{i}").starts_with(
+      "\{\"oven\":\"{place.oven.name}\",\"run\":\"{place.run}\",\"slot\":{place.slot},"
+        + "{counts_json(record.counts)},\"version\":{record.version},"
+    )
+
+    if record.corrector is some(person) {
+      expect listed.text_at("slots.{i}.correction.by") == person.name
+      expect listed.json_at("slots.{i}.correction.reported") == "\{{counts_json(record.reported)}}"
+    } else {
+      expect listed.json_at("slots.{i}.correction") == "null"
+    }
+  }
+}
+
+// Compares everything that the server shows. `changes` is the model's before the latest step.
+fn Plant.expect_same(edit self, changes: Int) {
+  expect @events.read_for(50ms).is_empty() == (@model.changes == changes)
+
+  board = anonymous().get("/lots")
+  order = List.filled_by(board.int_at("lots.size"), i => {
+    LotName.from_name(board.text_at("lots.{i}.lot")) else panic("an unknown lot")
+  })
+
+  expect order.map(lot => -@model.changed_by[lot]).is_sorted()
+
+  // The first two pieces are the top of the page, and the table's heading.
+  wall_rows = anonymous().get("/").body.split_text("<tr>").map(row => copy row)
+  expect wall_rows.size == order.size + 2
+
+  for lot in LotName.all {
+    records = @model.records.filter((_, record) => record.counts.lot == lot)
+    @expect_records(lot, records)
+    summary = anonymous().get("/lots/{lot.name}")
+    expect order.count(listed => listed == lot) == min(records.size, 1)
+    if order.find(lot) is some(at) {
+      (figures, wall_row) = expected_figures(lot, records)
+      expect summary.body.starts_with(figures) and board.json_at("lots.{at}") == summary.body
+      expect wall_rows[at + 2].starts_with(wall_row)
+
+      // A summary has the time that it was worked out, so only one that was kept is the same.
+      if @seen.get(lot) is some(earlier) {
+        expect (summary.body == earlier) == (@model.changed_by[lot] <= changes)
       }
 
-      records[place] = counts
-      versions.increment(place)
-      expect_board(records)
+      @seen[lot] = summary.body
+    } else {
+      expect summary.status() == 404
     }
+  }
+}
 
-    kill()
-    start([])
-    expect_board(records)
+// Takes the steps and then restarts, comparing after each. Returns the steps' statuses.
+fn play(steps: [Step]) -> List<Int> {
+  admin = log_in("admin")
+  var plant = Plant {
+    people: [admin, inspector(admin, "ann")],
+    ovens: OvenName.all.map(oven => controller(admin, oven.name)),
+    events: open_events(),
+  }
+
+  var statuses = List<Int>()
+  for step in steps + [Step.restart(false)] {
+    changes = plant.model.changes
+    statuses.push(plant.take_step(step))
+    plant.expect_same(changes)
+  }
+
+  statuses.truncate(steps.size)
+  statuses
+}
+
+test "the server matches the model after each valid change" (saves: [(Place, Counts); 16]) {
+  set_time_limit(120s)
+  with_server(() => {
+    statuses = play(saves.map(((place, counts)) => Step.save(place, counts)))
+    expect statuses.all(status => status == 200 or status == 201)
   })
 }
+
+test "the server matches the model through retries, refusals and restarts" (steps: [Step; 24]) {
+  set_time_limit(120s)
+  with_server(() => { _ = play(steps) })
+}
+
+// Drawn steps may miss an outcome, and this can't.
+test "the server matches the model for each outcome that a step can have" {
+  in_a = Counts { lot: :a, good: 5, scrap: 1, rework: 1, uncounted: 2 }
+  (in_b, empty) =
+    (Counts { ..in_a, lot: :b }, Counts { lot: :c, good: 0, scrap: 0, rework: 0, uncounted: 0 })
+  too_many = Counts { ..in_a, uncounted: -1 }
+  (first, second) = (Line { slot: 0, counts: in_a }, Line { slot: 1, counts: in_b })
+  place = Place { oven: :north, run: 0, slot: 0 }
+  cases: List<(Step, Int)> = [
+    (:correct(:ann, place, 0, in_a), 404),
+    (:report(north_run(0, [])), 200),
+    (:report(north_run(0, [first, first])), 400),
+    (:report(north_run(0, [second, Line { slot: 0, counts: too_many }])), 400),
+    (:report_with_other_key(north_run(0, [first])), 403),
+    (:report(north_run(0, [first])), 201),
+    (:report(north_run(0, [second, Line { slot: 0, counts: in_b }])), 409),
+    (:report(north_run(0, [first, second])), 201),
+    (:correct(:ann, place, 0, too_many), 400),
+    (:correct(:ann, place, 1, in_b), 409),
+    (:correct_with_key(place, in_b), 401),
+    (:correct(:ann, place, 0, empty), 200),
+    (:correct(:admin, place, -1, in_a), 409),
+    (:retry(4), 200),
+    (:restart(true), 0),
+    (:correct(:admin, place, 0, empty), 200),
+    (:report(north_run(1, [first, Line { slot: 1, counts: in_a }])), 201),
+  ]
+
+  with_server(() => {
+    expect play(cases.map(((step, _)) => step)) == cases.map(((_, status)) => status)
+  })
+}
+
+fn north_run(run: Few, lines: Lines) -> Report { Report { oven: :north, run, lines } }
