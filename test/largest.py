@@ -1,46 +1,17 @@
 #!/usr/bin/env python3
 """Runs the built server at its largest sizes, with ovens posting while boards read."""
-import http.client
-import json
-import os
-import subprocess
 import sys
 import time
 from concurrent.futures import ThreadPoolExecutor
 
-PORT = int(os.environ["PORT"])
+sys.dont_write_bytecode = True
+from support.server import PASSWORD, call, connect, start
+
 RUNS_PER_OVEN = int(sys.argv[1]) if len(sys.argv) > 1 else 3
 OVENS = ["north", "south", "east", "west"]
-PASSWORD = "a long password"
 MAX_BODY = 1 << 20
 MAX_COUNT = 1_000_000_000
 SLOTS_PER_RUN = 12_000
-
-
-def start():
-    env = dict(os.environ, ADMIN_NAME="admin", ADMIN_PASSWORD=PASSWORD)
-    server = subprocess.Popen([os.environ["PROGRAM"]], env=env, stdout=subprocess.PIPE)
-    assert server.stdout.readline(), "the server didn't start"
-    return server
-
-
-def connect():
-    return http.client.HTTPConnection("127.0.0.1", PORT, timeout=60)
-
-
-def call(method, path, body=None, token=None, status=200, pad_to=0):
-    headers = {"content-type": "application/json"}
-    if token:
-        headers["authorization"] = f"Bearer {token}"
-    if body is not None:
-        body = json.dumps(body, separators=(",", ":")).ljust(pad_to)
-    connection = connect()
-    connection.request(method, path, body, headers)
-    reply = connection.getresponse()
-    text = reply.read().decode()
-    connection.close()
-    assert reply.status == status, (method, path, reply.status, text[:300])
-    return json.loads(text) if "json" in reply.getheader("content-type", "") else text
 
 
 def outcome(lot, good):

@@ -1,0 +1,173 @@
+#!/usr/bin/env python3
+"""Runs the wall page's own script against the built server, in the tab of support/browser.py."""
+import itertools
+import sys
+
+sys.dont_write_bytecode = True
+from support.browser import Tab, get
+from support.server import PASSWORD, call, start
+
+SLOTS = "/ovens/north/runs/r1/slots"
+WARNING = "the warning, and no figures"
+versions = itertools.count(1)
+
+
+def kill():
+    server.kill()
+    server.wait()
+
+
+def restart():
+    global server
+    kill()
+    server = start()
+
+
+def outcome(lot, good):
+    return {"lot": lot, "loaded": 10_000, "good": good, "scrap": 0, "rework": 0}
+
+
+def set_yield(points):
+    call("PUT", f"{SLOTS}/1", {"version": next(versions), **outcome("A", points)}, admin)
+
+
+def screen(tab):
+    """The yields that someone at the wall would see."""
+    yields = [int(each.text) for each in tab.shown() if each.tag == "b"]
+    if any(each.attributes.get("role") == "alert" for each in tab.shown()):
+        assert yields == [], yields
+        return WARNING
+    return yields
+
+
+def open_board(points):
+    set_yield(points)
+    tab = Tab("/")
+    assert tab.hear() == "changed" and screen(tab) == [points]
+    return tab
+
+
+def the_content_policy_lets_the_script_work():
+    tab = open_board(10)
+    directives = {name: values for name, *values in map(str.split, tab.policy.split(";"))}
+    assert "'self'" in directives["script-src"]
+    assert not {"default-src", "connect-src", "require-trusted-types-for", "sandbox"} & set(directives)
+
+
+def a_change_shows_with_no_wait():
+    tab = open_board(20)
+    for points in [21, 22]:
+        set_yield(points)
+        assert tab.hear() == "changed" and screen(tab) == [points]
+
+
+def a_change_while_the_page_loads_isnt_missed():
+    set_yield(30)
+    tab = Tab("/", before_script=lambda: set_yield(31))
+    assert screen(tab) == [30] and tab.hear() == "changed" and screen(tab) == [31]
+
+
+def a_slow_reply_never_replaces_a_later_one():
+    tab = open_board(40)
+    tab.is_holding_replies = True
+    for points in [41, 42, 43]:
+        set_yield(points)
+        tab.hear()
+    seen = []
+    while tab.held and len(seen) < 10:
+        tab.deliver_newest_reply()
+        seen += screen(tab)
+    assert seen == sorted(seen) and seen[-1] == 43 and not tab.held, seen
+
+
+def a_failed_read_hides_the_figures_until_one_works():
+    tab = open_board(50)
+    for status, page in [(502, "<main>Bad gateway</main>"), (200, "<p>Sign in to the wifi</p>")]:
+        tab.proxy_error = (status, page)
+        set_yield(51)
+        assert tab.hear() == "changed" and screen(tab) == WARNING
+        tab.proxy_error = None
+        tab.wait(15_000)
+        assert screen(tab) == [51]
+
+
+def a_read_that_takes_ten_seconds_hides_the_figures():
+    tab = open_board(60)
+    tab.is_holding_replies = True
+    set_yield(61)
+    tab.hear()
+    tab.wait(9_999)
+    assert screen(tab) == [60]
+    tab.wait(1)
+    assert screen(tab) == WARNING
+
+    # Its reply comes at last, after a later one.
+    tab.is_holding_replies = False
+    set_yield(62)
+    tab.hear()
+    tab.deliver_newest_reply()
+    assert screen(tab) == [62]
+
+
+def a_silent_stream_delays_a_change_by_at_most_15_seconds():
+    tab = open_board(70)
+    for points in [71, 72]:
+        set_yield(points)
+        tab.wait(15_000)
+        assert screen(tab) == [points]
+    assert tab.reads == 3
+
+
+def a_board_hides_its_figures_while_the_server_is_down():
+    tab = open_board(80)
+    kill()
+    for _ in range(2):
+        tab.wait(2_000)
+        assert tab.hear() == "error" and screen(tab) == WARNING
+    restart()
+    tab.wait(2_000)
+    assert tab.hear() == "changed" and screen(tab) == [80]
+    set_yield(81)
+    assert tab.hear() == "changed" and screen(tab) == [81]
+
+
+def a_board_past_the_limit_on_streams_reads_every_two_seconds():
+    others = [get("/events") for _ in range(100)]
+    assert all(stream.status == 200 for stream in others)
+    tab = Tab("/")
+    for points in [90, 91]:
+        set_yield(points)
+        assert tab.hear() == "error" and screen(tab) == [points]
+        tab.wait(2_000)
+
+
+def a_board_stays_on_its_own_page():
+    set_yield(100)
+    tab = Tab("/?limit=1")
+    tab.hear()
+    call("POST", SLOTS, {"slots": [{"slot": 2, **outcome("B", 101)}]}, key, 201)
+    assert tab.hear() == "changed" and screen(tab) == [101]
+
+
+server = start()
+try:
+    admin = call("POST", "/login", {"name": "admin", "password": PASSWORD})["token"]
+    key = call("POST", "/ovens/north/keys", {"password": PASSWORD}, admin, 201)["key"]
+    call("POST", SLOTS, {"slots": [{"slot": 1, **outcome("A", 0)}]}, key, 201)
+    for case in [
+        the_content_policy_lets_the_script_work,
+        a_change_shows_with_no_wait,
+        a_change_while_the_page_loads_isnt_missed,
+        a_slow_reply_never_replaces_a_later_one,
+        a_failed_read_hides_the_figures_until_one_works,
+        a_read_that_takes_ten_seconds_hides_the_figures,
+        a_silent_stream_delays_a_change_by_at_most_15_seconds,
+        a_board_hides_its_figures_while_the_server_is_down,
+        a_board_past_the_limit_on_streams_reads_every_two_seconds,
+        a_board_stays_on_its_own_page,
+    ]:
+        print(case.__name__)
+        restart()  # This ends the streams of the case before.
+        case()
+finally:
+    kill()
