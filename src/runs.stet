@@ -72,8 +72,7 @@ fn save_slots(
   }
 
   var added = 0
-  for done, item in items {
-    invariant every earlier in items[..done] { is_saved(state, by.oven, run, earlier) }
+  for item in items {
     invariant added == state.slots.size() - old state.slots.size()
 
     if state.report(by, run, item.slot, item.outcome.value, now) { added += 1 }

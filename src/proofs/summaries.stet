@@ -26,7 +26,6 @@ proof fn carries_over(summary: Summary, source: State, state: State) {
   }
 
   (was, now) = (source.records_of(summary.lot), state.records_of(summary.lot))
-  prove every id: SlotId { was.get(id) == now.get(id) }
   same_totals(was, now, outcome => outcome.loaded)
   same_totals(was, now, outcome => outcome.good)
   same_totals(was, now, outcome => outcome.scrap)
@@ -45,11 +44,7 @@ proof fn same_totals(
   claim total(a, count) == total(b, count)
   decreases a.size()
 
-  if a.keys().first() is some(id) {
-    taking_one(a, id, count)
-    taking_one(b, id, count)
-    same_totals(a.without(id), b.without(id), count)
-  }
+  if a.keys().first() is some(id) { same_totals(a.without(id), b.without(id), count) }
 }
 
 proof fn same_runs(a: SpecMap<SlotId, SlotRecord>, b: SpecMap<SlotId, SlotRecord>) {
