@@ -7,6 +7,9 @@
   that were loaded but never counted. A reworked part that's loaded again counts as loaded again.
 - **What if a controller reports one slot twice?** The same report is taken as a retry, and changes
   nothing. A different one is refused, since the spec leaves corrections to inspectors.
+- **Should names that only look alike be refused?** A name can't begin or end with an ordinary space,
+  but a no-break or zero-width one is accepted there, and makes a separate lot. An inspector can move
+  its records. The rule is part of the stored type, so saved names would have to meet a stricter one.
 
 ## Rules that must always hold
 1. In every slot record, good, scrap and rework together never exceed the number loaded.
@@ -28,6 +31,8 @@
 - A count is 0 to 1,000,000,000, and a slot's number is 0 to 1,000,000. A report may have 1 MiB, and
   can't list a slot twice.
 - A correction may move a record to another lot. A lot with no records left is off the board.
+- A correction that repeats a record's counts still gives it a new version, and its lot a new summary.
+- A report with no slots is accepted, and changes nothing.
 - Records are never deleted. To void one, correct its counts to 0. It still counts in `slots` and
   `runs`. A lot with nothing loaded has no yield, which is null in JSON.
 - A record shows what the controller first reported, and who corrected it last and when, even after

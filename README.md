@@ -50,24 +50,49 @@ page's `next`. An error looks like `{"error": "stale_version", "message": "…"}
 
 **Proved,** taking the store's word for its tables and indexes:
 - When a summary is worked out, its loaded, good, scrap and rework are the sums over that lot's
-  records, and no others. Its yield is good ÷ loaded in basis points, rounded down. A yield never
-  exceeds 10000, and is 10000 only if every part is good.
-- An inspector's valid correction is accepted exactly when it names the record's current version, and
-  replaces that one record. Reporting a slot that already has a record changes nothing.
+  records, and no others, and its slots and runs count them. Its yield is good ÷ loaded in basis
+  points, rounded down. A yield never exceeds 10000, and is 10000 only if every part is good.
+- A lot and a revision stand for one set of records for good, whatever routes run, even if the lot
+  leaves the board and comes back. A lot that has records is always in the table of lots.
+- The cache is asked for a summary by the lot's current revision, and is only given that revision's
+  summary. One that was worked out at any other time has the same figures. So `/`, `/lots` and
+  `/lots/:lot` show the figures of the data that they read during that request, and a page's lots all
+  come from one reading.
+- A new slot is saved as it was sent, at version 1. Reporting a slot that already has a record changes
+  nothing. When a report is saved, each of its slots is on record, and the receipt counts the new ones.
+- An inspector's valid correction is accepted exactly when it names the record's current version. It
+  replaces that one record, adds 1 to the version, and keeps the time of the report.
 - No route removes a record, loses the counts that the controller reported, or changes a record
-  without raising its version.
+  without raising its version. Only someone with an account changes one, and it then has their name
+  and the time of the change.
 - Whichever route adds or corrects a record, its old and new lots each get a newer revision in the same
-  change, or leave the board if they have no records left.
+  change, or leave the board if they have no records left. Saving one report's slot or one correction
+  leaves the other lots' revisions alone.
 
-**Checked at run time:** good, scrap and rework never exceed loaded, which is tested wherever a record
-is read from a request or built. So is each caller's key, session and role.
+**Where the proofs stop:**
+- They take on trust that the cache returns only what it was given, and that a reading of the store
+  has every change that has committed.
+- They start from an empty store, and go one change at a time. Data that was edited in some other way
+  isn't covered.
+- They end at the values that a handler is given and passes on, before any JSON or HTML. They don't say
+  which lots are on a page, or that a request isn't refused before it gets there.
+
+**Checked at run time:**
+- Good, scrap and rework never exceed loaded, wherever a record is read from a request or built.
+- Each caller's key, session and role, and that only an admin adds an oven.
+- That a summary from the cache has the lot and the revision that were asked for.
 
 **Only tested:**
-- That a read after a commit never gets an earlier summary, and that a summary is kept until then. The
-  cache's key is the lot and its revision. The tests race reads with writes, and compare the board
-  with a plain model.
+- That valid requests are accepted and others get the right refusal, that every lot is listed, and that
+  a summary is kept until its lot changes. src/model.tests sends reports, retries, corrections and
+  restarts, and after each compares the summaries, wall page, records and events with a plain model.
+- That a read after a commit never gets an earlier summary, from end to end, by racing reads with writes.
 - That acknowledged changes survive crashes, power cuts and a full disk.
-- Who may use each route, the counts of runs and slots, paging, the JSON, the HTML and the events.
+- Who may use each route, and paging.
+- That passwords, keys and tokens aren't logged or saved, and that no reply tells a visitor or another
+  oven who corrected a record, or how a lot's totals are split among its slots.
+- That an open board follows each change, never goes back, reconnects, and hides its figures when it
+  can't read them. test/open_board.py runs src/wall.js against the built server, with a small
+  interpreter and a fake tab of this project's own.
 
-**Not tested:** src/wall.js, which refreshes the open page, and the page's look. Neither has been tried
-in a browser.
+**Not tested:** the page in a real browser, and its look.
