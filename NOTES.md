@@ -7,9 +7,10 @@
   that were loaded but never counted. A reworked part that's loaded again counts as loaded again.
 - **What if a controller reports one slot twice?** The same report is taken as a retry, and changes
   nothing. A different one is refused, since the spec leaves corrections to inspectors.
-- **Should names that only look alike be refused?** A name can't begin or end with an ordinary space,
-  but a no-break or zero-width one is accepted there, and makes a separate lot. An inspector can move
-  its records. The rule is part of the stored type, so saved names would have to meet a stricter one.
+- **Should names that look alike inside be refused?** `L 7` is a different lot if its space is doubled
+  or no-break, and so is `Ö` typed as two characters, or a Cyrillic `А`. The wall then shows two rows
+  that read the same, each with part of the lot, until an inspector moves the records. Refusing these
+  would also refuse some real names. If the plant's lot codes have a fixed form, that would settle it.
 
 ## Rules that must always hold
 1. In every slot record, good, scrap and rework together never exceed the number loaded.
@@ -28,6 +29,8 @@
 - Names of ovens, runs and lots have 1 to 100 bytes, with no control characters and no space at
   either end, and aren't `.` or `..`. They're compared exactly, so `l-7` and `L-7` are two lots.
   Only a lot's name may have a slash, which is `%2F` in a path.
+- A request gets 409, and saves nothing, if it would bring in a name that begins or ends with any other
+  kind of space, or with an invisible character. A name that's already in use goes on working.
 - A count is 0 to 1,000,000,000, and a slot's number is 0 to 1,000,000. A report may have 1 MiB, and
   can't list a slot twice.
 - A correction may move a record to another lot. A lot with no records left is off the board.

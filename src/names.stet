@@ -1,12 +1,18 @@
 // The names that the plant gives its ovens, runs and lots. They're compared exactly.
+import unicode
 
-// A name goes in a URL's path, where "." and ".." can't. A space at either end would split one lot
-// into two that look alike.
+// Every saved name has to meet this, so it can't be made stricter. `State.rules` asks more of a
+// name that's used for the first time.
 pub type Name = Text
   where 1 <= it.size <= 100, "must have 1 to 100 bytes",
     it.trim() == it, "can't begin or end with a space",
     not it.chars.any(c => c.is_unsafe_to_print()), "can't have control characters",
     it != "." and it != "..", "can't be . or .."
+
+// Anything unseen at either end would split one lot into two that look alike.
+pub fn has_visible_ends(name: Str) -> Bool {
+  unicode.trim_where(name, c => c.is_space() or unicode.is_default_ignorable(c)) == name
+}
 
 test "a name is short, printable and has no space at either end" {
   expect Name.of(each("A", "L-2027/01 b", "Öfen", "x".repeat(100))) is not none

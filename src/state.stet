@@ -3,7 +3,7 @@ import error
 import server/saved_state { Tx }
 import server/store
 import ./access { Controller, Inspector }
-import ./names { Name }
+import ./names { Name, has_visible_ends }
 import ./slots { Correction, Outcome, SlotId, SlotNumber, SlotRecord, Version }
 
 // An oven is known from the time that it's first given a key.
@@ -49,6 +49,12 @@ pub State is saved_state.Stored {
 
     by_admin = ovens.all_changes(before.ovens, (_, _, _) => tx.role >= access.admin_role)
     tx.guard_rule("only an admin adds an oven", by_admin)
+
+    tx.guard_rule(
+      "a new name has visible ends",
+      after.all_new_names(before, name => has_visible_ends(name)),
+      "a name can't begin or end with a space or an invisible character",
+    )
 
     reports_stay = slots.all_changes(before.slots, (_, old_record, new_record) => {
       old_record is not some(was) or (new_record is some(now) and now.reported() == was.reported())
@@ -149,6 +155,15 @@ pub proof fn revision_fixes_records(earlier: State, later: State, lot: Text) {
   require earlier.is_valid(), later.follows(earlier)
   require earlier.lots.row(lot) is not none, later.lots.row(lot) == earlier.lots.row(lot)
   claim every id: SlotId { later.record_in(lot, id) == earlier.record_in(lot, id) }
+}
+
+// Tests the name of each oven, run and lot that `before` didn't have.
+fn State.all_new_names(self, before: State, is_allowed: fn(Str) -> Bool) -> Bool {
+  @ovens.all_changes(before.ovens, (oven, was, _) => was is not none or is_allowed(oven))
+    and @lots.all_changes(before.lots, (lot, was, _) => was is not none or is_allowed(lot))
+    and @slots.all_changes(before.slots, ((oven, run, _), _, _) => {
+      is_allowed(run) or before.slots.count_under((oven, run)) > 0
+    })
 }
 
 fn State.has_records(self, lot: Str) -> Bool {

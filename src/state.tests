@@ -2,7 +2,7 @@
 // would notice if a rule were weakened or removed.
 import server/members
 
-// Returns the name of the first rule that the edit breaks. Ann makes it, or else an oven's key.
+// Returns the message or name of the first rule that the edit breaks. Ann makes it, or else a key.
 fn broken_rule(before: State, role: Int, by_key: Bool = false, make_edit: fn(edit State)) -> Text? {
   var after = copy before, tx = saved_state.fake_tx("someone", Moment.epoch(), role)
   ann = members.add_account(edit tx, "ann", members.no_password(), database).to_member()
@@ -121,4 +121,23 @@ fn broken_by_signing(correction: Correction?) -> Text? {
 test "a lot stays on the board while it has records" {
   expect broken_rule(with_one_slot(), 0, state => state.lots.remove("A"))
     == "a lot stays on the board while it has records"
+}
+
+fn add_slot_to(edit state: State, run: Name, slot: Int, lot: Name) {
+  record = SlotRecord { outcome: outcome(lot, 9), reported_at: Moment.epoch() }
+  state.slots.insert(("north", run, slot), record)
+  state.revise(lot)
+}
+
+test "a new name has visible ends, and one that's already saved goes on working" {
+  rule = "a name can't begin or end with a space or an invisible character"
+  padded: Name = "A\u{a0}"
+  oven = Oven { added_at: Moment.epoch() }
+  expect broken_rule(State {}, 1, state => state.ovens.insert(padded, oven)) == rule
+  expect broken_rule(State {}, 0, state => add_slot_to(edit state, padded, 1, "A")) == rule
+  expect broken_rule(State {}, 0, state => add_slot_to(edit state, "r1", 1, padded)) == rule
+
+  var saved = State {}
+  add_slot_to(edit saved, padded, 1, padded)
+  expect broken_rule(saved, 0, state => add_slot_to(edit state, padded, 2, padded)) is none
 }
