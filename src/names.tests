@@ -63,3 +63,14 @@ test "a name may be in any script, and have spaces inside it" with scenarios {
     }
   })
 }
+
+test "a lot isn't saved under a name that no path can ask for" with scenarios {
+  with_server(() => {
+    north = controller(log_in("admin"), "north")
+    for lot in ["Charge-\u{fffd}1", "27/../A", "./A", "A/slots"] {
+      expect report(north, "r1", [slot(1, lot, 10, 9)]).status() == 409
+    }
+
+    expect anonymous().get("/lots").int_at("lots.size") == 0
+  })
+}
