@@ -1,6 +1,6 @@
 // Which names the routes take for a lot, a run or an oven.
 import unicode
-import server/scenarios { anonymous }
+import server/scenarios { TestClient, anonymous }
 import ./plant { controller, correct, log_in, new_key, report, slot, with_server }
 
 test "a space or a mark that nobody can see doesn't split a lot in two" with scenarios {
@@ -72,5 +72,75 @@ test "a lot isn't saved under a name that no path can ask for" with scenarios {
     }
 
     expect anonymous().get("/lots").int_at("lots.size") == 0
+  })
+}
+
+// A letter, and the pieces of a name that may mean something in a path.
+table Mark  | text: Str {
+  letter    | "a"
+  dot       | "."
+  slash     | "/"
+  backslash | "\\"
+  semicolon | ";"
+  escape    | "%2e"
+  route     | "slots"
+  garbled   | "\u{fffd}"
+}
+
+type Pieces = List<Mark> where it.size <= 6
+
+// Reports a slot of this lot. Unless that's refused, the lot's routes have to find it.
+fn expect_found_if_saved(admin: TestClient, north: TestClient, number: Int, lot: Str) {
+  status = report(north, "r1", [slot(number, lot, 10, 9)]).status()
+  if status != 201 {
+    expect status == if Name.of(lot) is none { 400 } else { 409 }
+    return
+  }
+
+  path = "/lots/{lot.percent_encode()}"
+  (summary, records) = (admin.get(path), admin.get("{path}/slots"))
+  expect (lot, summary.status(), records.status()) == (lot, 200, 200)
+  expect summary.text_at("lot") == lot and records.text_at("slots.0.lot") == lot
+}
+
+test "every lot that's saved can be asked for by name" (drawn: [(Pieces, Char?, Pieces); 30])
+    with scenarios {
+  set_time_limit(120s)
+  with_server(() => {
+    admin = log_in("admin")
+    north = controller(admin, "north")
+    for i, (start, middle, end) in drawn {
+      lot = spell(start) + (middle.map(c => "{c}") else "") + spell(end)
+      expect_found_if_saved(admin, north, i, lot)
+    }
+  })
+}
+
+fn spell(marks: [Mark]) -> Text { marks.map(mark => mark.text).join("") }
+
+test "so can every lot whose name has three marks" with scenarios {
+  set_time_limit(120s)
+  with_server(() => {
+    admin = log_in("admin")
+    north = controller(admin, "north")
+    var number = 0
+    for first in Mark.all {
+      for second in Mark.all {
+        for third in Mark.all {
+          expect_found_if_saved(admin, north, number, spell([first, second, third]))
+          number += 1
+        }
+      }
+    }
+  })
+}
+
+test "a lot's name may have slashes, dots and other punctuation" with scenarios {
+  with_server(() => {
+    north = controller(log_in("admin"), "north")
+    for i, lot in ["27/1.2", "/A/", "A..B", "...", "A\\B;C", "50%", "slots", "slots/A", "A?B#C"] {
+      expect report(north, "r1", [slot(i, lot, 10, 9)]).status() == 201
+      expect anonymous().get("/lots/{lot.percent_encode()}").text_at("lot") == lot
+    }
   })
 }
