@@ -30,7 +30,9 @@
   either end, and aren't `.` or `..`. They're compared exactly, so `l-7` and `L-7` are two lots.
   Only a lot's name may have a slash, which is `%2F` in a path.
 - A request gets 409, and saves nothing, if it would bring in a name that begins or ends with any other
-  kind of space, or with an invisible character. A name that's already in use goes on working.
+  kind of space, or with an invisible character. So does one with a lot that no path could ask for:
+  it has `.` or `..` as a part between `/`, `\` or `;`, has U+FFFD, or ends in `/slots`. A name that's
+  already in use isn't refused.
 - A count is 0 to 1,000,000,000, and a slot's number is 0 to 1,000,000. A report may have 1 MiB, and
   can't list a slot twice.
 - A correction may move a record to another lot. A lot with no records left is off the board.

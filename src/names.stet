@@ -14,6 +14,17 @@ pub fn has_visible_ends(name: Str) -> Bool {
   unicode.trim_where(name, c => c.is_space() or unicode.is_default_ignorable(c)) == name
 }
 
+const separators = ascii_set("/\\;")
+
+// The server refuses a path that a proxy might read as another, even if the name is escaped. It
+// also refuses U+FFFD, which stands for bytes that weren't text.
+pub fn fits_in_path(name: Str) -> Bool {
+  has_dot_part = name.split_in(separators).any(part => part == "." or part == "..")
+  reads_as_route =
+    name.contains("/") and name.split('/').filter(part => part != "").last() == "slots"
+  not has_dot_part and not reads_as_route and not name.contains("\u{fffd}")
+}
+
 test "a name is short, printable and has no space at either end" {
   expect Name.of(each("A", "L-2027/01 b", "Öfen", "x".repeat(100))) is not none
   expect Name.of(each("", " A", "A ", "A\nB", ".", "..", "x".repeat(101))) is none

@@ -3,7 +3,7 @@ import error
 import server/saved_state { Tx }
 import server/store
 import ./access { Controller, Inspector }
-import ./names { Name, has_visible_ends }
+import ./names { Name, fits_in_path, has_visible_ends }
 import ./slots { Correction, Outcome, SlotId, SlotNumber, SlotRecord, Version }
 
 // An oven is known from the time that it's first given a key.
@@ -54,6 +54,12 @@ pub State is saved_state.Stored {
       "a new name has visible ends",
       after.all_new_names(before, name => has_visible_ends(name)),
       "a name can't begin or end with a space or an invisible character",
+    )
+
+    tx.guard_rule(
+      "a new name fits in a path",
+      after.all_new_names(before, name => fits_in_path(name)),
+      "a name can't have . or .. as a part, have U+FFFD, or end in /slots",
     )
 
     reports_stay = slots.all_changes(before.slots, (_, old_record, new_record) => {
