@@ -14,8 +14,9 @@ pub fn add_routes(edit router: http.Router<Text>) {
 
 fn list(_: Anyone, request: Request, wanted: paging.Wanted) -> Board {
   claim if succeeds {
-    last saved_state.Database<State>.state returned state
-      and every summary in result.lots { summaries.is_current(summary, state) }
+    last saved_state.Database<State>.state returned state and every summary in result.lots {
+      summaries.is_current(summary, state) and summaries.is_unaltered(summary)
+    }
   }
 
   summaries.board(request, database.state(), wanted)
@@ -26,6 +27,7 @@ fn show(_: Anyone, request: Request, lot: WithSlashes) -> Summary {
     last saved_state.Database<State>.state returned state
       and result.lot == lot.text
       and summaries.is_current(result, state)
+      and summaries.is_unaltered(result)
   }
 
   error.found(summaries.current(request, database.state(), lot.text))

@@ -54,7 +54,7 @@ spec fn share_history(a: State, b: State) -> Bool {
 pub fn board(request: http.Request, state: Frozen<State>, wanted: paging.Wanted) -> Board {
   claim before current(_, asked_of, _) { identical(asked_of, state) }
   claim if succeeds {
-    every summary in result.lots { is_current(summary, state) }
+    every summary in result.lots { is_current(summary, state) and is_unaltered(summary) }
   }
 
   page =
@@ -63,7 +63,14 @@ pub fn board(request: http.Request, state: Frozen<State>, wanted: paging.Wanted)
   Board { lots, next: page.next }
 }
 
-// Whichever of the server's states the summary was worked out from, it's right for this one.
+// It's just what `current` returned.
+pub spec fn is_unaltered(summary: Summary) -> Bool {
+  any current returned found { found == summary }
+}
+
+// Whichever of the server's states the summary was worked out from, it's right for this one. That
+// says nothing of figures that no state gave, so a claim about what's shown needs `is_unaltered`
+// too.
 pub spec fn is_current(summary: Summary, state: State) -> Bool {
   state.lots.row(summary.lot)?.revision == summary.revision and every source: State {
     if summary.is_of(source) and share_history(source, state) { summary.is_of(state) }

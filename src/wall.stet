@@ -26,7 +26,9 @@ fn watch(_: Anyone, edit out: http.Stream, request: Request) {
 
 fn show(_: Anyone, request: Request, wanted: paging.Wanted) -> Response {
   claim before row(summary) {
-    last saved_state.Database<State>.state returned state and summaries.is_current(summary, state)
+    last saved_state.Database<State>.state returned state
+      and summaries.is_current(summary, state)
+      and summaries.is_unaltered(summary)
   }
 
   board = summaries.board(request, database.state(), wanted)
