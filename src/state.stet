@@ -91,6 +91,11 @@ pub State is saved_state.Stored {
     kept_lots_stay = tx.keeps_rule("a lot stays on the board while it has records", lots_stay)
     proved require kept_lots_stay
 
+    empty_lots_go =
+      lots.all_changes(before.lots, (id, _, lot) => lot is none or after.has_records(id))
+    kept_empty_lots_go = tx.keeps_rule("a lot with no records leaves the board", empty_lots_go)
+    proved require kept_empty_lots_go
+
     // These two guard each write with what `revision_fixes_records` needs.
     only_forward = revision >= before.revision and lots.all_changes(before.lots, (_, _, lot) => {
       lot is not some(changed) or before.revision < changed.revision <= revision

@@ -123,6 +123,15 @@ test "a lot stays on the board while it has records" {
     == "a lot stays on the board while it has records"
 }
 
+test "a lot with no records leaves the board" {
+  broken = broken_rule(with_one_slot(), 0, state => {
+    move_slot(edit state, 2, ["A", "B"])
+    state.lots.put("A", Lot { revision: state.revision })
+  })
+
+  expect broken == "a lot with no records leaves the board"
+}
+
 fn add_slot_to(edit state: State, run: Name, slot: Int, lot: Name) {
   record = SlotRecord { outcome: outcome(lot, 9), reported_at: Moment.epoch() }
   state.slots.insert(("north", run, slot), record)
