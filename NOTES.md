@@ -1,6 +1,17 @@
 # Notes
 
 ## Open questions
+- **How does an admin who leaves, or whose password leaks, lose access?** Today nobody else can end
+  it. Another admin can't remove them, and a new `ADMIN_PASSWORD` is ignored without a word. Only their
+  own `POST /password` helps. The alternative is a higher role, set at startup, that can remove admins.
+- **Do controllers ever use a run's name again,** as when a counter is reset? It's assumed that they
+  don't. If one does, its new run is refused with 409, or where the slots and counts are the same, is
+  taken as a retry and never counted. The alternative is for the name to include the run's date.
+- **Should there be a limit on what one oven stores?** There's none, and records are never deleted. A
+  faulty controller or a stolen key can fill the server's memory, and each false record has to be
+  voided by hand. A limit would need the size of the plant's busiest day.
+- **Are 50 lots enough for the wall?** It shows the latest 50 to change, or up to 500 with `limit`, and
+  doesn't scroll or turn its pages by itself.
 - **Who may see the board?** The spec doesn't say. It hangs on a wall, so the board and the lots'
   summaries are open to anyone who can reach the server. Everything else needs a sign-in or a key.
 - **What is a yield a share of?** It's taken as good ÷ loaded. Rework isn't good, and nor are parts

@@ -13,6 +13,12 @@ It listens on `HOST` (127.0.0.1) and `PORT` (8080), and saves its data in the fo
 To serve a plant, put it behind a TLS proxy, and set `HOSTS` to its name and `STET_BEHIND_PROXY=https`.
 Records are also held in memory, where a million with short names took about 110 MB.
 
+`ADMIN_PASSWORD` is read only when that admin is first added, so change it later by `POST /password`.
+
+After each change, a lot's summary is worked out from all of its records. With 40 boards open and one
+lot changing all the time, the slowest read took 0.2 s when that lot had 120,000 records, and 3.5 s at
+480,000. At 2.4 million, some took over the 10 seconds after which a board hides its figures.
+
 Open http://127.0.0.1:8080/, and watch it as you give an oven a key, report a run and correct it:
 
     url=127.0.0.1:8080
@@ -53,11 +59,11 @@ page's `next`. An error looks like `{"error": "stale_version", "message": "…"}
   records, and no others, and its slots and runs count them. Its yield is good ÷ loaded in basis
   points, rounded down. A yield never exceeds 10000, and is 10000 only if every part is good.
 - A lot and a revision stand for one set of records for good, whatever routes run, even if the lot
-  leaves the board and comes back. A lot that has records is always in the table of lots.
+  leaves the board and comes back. A lot is in the table of lots exactly while it has records.
 - The cache is asked for a summary by the lot's current revision, and is only given that revision's
   summary. One that was worked out at any other time has the same figures. So `/`, `/lots` and
-  `/lots/:lot` show the figures of the data that they read during that request, and a page's lots all
-  come from one reading.
+  `/lots/:lot`, which pass summaries on unaltered, show the figures of the data that they read during
+  that request, and a page's lots all come from one reading.
 - A new slot is saved as it was sent, at version 1. Reporting a slot that already has a record changes
   nothing. When a report is saved, each of its slots is on record, and the receipt counts the new ones.
 - An inspector's valid correction is accepted exactly when it names the record's current version. It
@@ -80,6 +86,7 @@ page's `next`. An error looks like `{"error": "stale_version", "message": "…"}
 **Checked at run time:**
 - Good, scrap and rework never exceed loaded, wherever a record is read from a request or built.
 - Each caller's key, session and role, and that only an admin adds an oven.
+- That a new name has nothing unseen at either end, and fits in a path, whichever route brings it in.
 - That a summary from the cache has the lot and the revision that were asked for.
 
 **Only tested:**
@@ -89,6 +96,7 @@ page's `next`. An error looks like `{"error": "stale_version", "message": "…"}
 - That a read after a commit never gets an earlier summary, from end to end, by racing reads with writes.
 - That acknowledged changes survive crashes, power cuts and a full disk.
 - Who may use each route, and paging.
+- That every new lot can be asked for by its name.
 - That passwords, keys and tokens aren't logged or saved, and that no reply tells a visitor or another
   oven who corrected a record, or how a lot's totals are split among its slots.
 - That an open board follows each change, never goes back, reconnects, and hides its figures when it
