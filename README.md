@@ -32,6 +32,13 @@ Open http://127.0.0.1:8080/, and watch it as you give an oven a key, report a ru
       '{"version": 1, "lot": "L-7", "loaded": 30, "good": 20, "scrap": 9, "rework": 1}'
     curl $url/lots/L-7    # {"lot":"L-7","yield_bp":6666,"loaded":30,"good":20,…}
 
+### Setting up a controller
+
+Put the date and time in each run's name, as in `2027-01-07T0930`, and don't rely on a counter that can
+be reset. An oven must never use a run's name again, because the server takes it for the earlier run. A
+slot with different counts then gets the whole report refused with 409, and one with the same lot and
+counts is taken as a retry, and is never counted.
+
 ## Routes
 
 | Who | Route | What it does |
