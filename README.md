@@ -32,6 +32,17 @@ Open http://127.0.0.1:8080/, and watch it as you give an oven a key, report a ru
       '{"version": 1, "lot": "L-7", "loaded": 30, "good": 20, "scrap": 9, "rework": 1}'
     curl $url/lots/L-7    # {"lot":"L-7","yield_bp":6666,"loaded":30,"good":20,…}
 
+### Replacing an admin
+
+1. Restart with a new `ADMIN_PASSWORD`, and an `ADMIN_NAME` that no admin or inspector has ever had.
+2. Log in as the new admin, find the old one's `id` in `GET /inspectors`, and remove them by
+   `DELETE /inspectors/:id`. Their password and tokens stop working at once, and for good.
+3. Look over `GET /inspectors` and `GET /ovens`. The inspectors and oven keys that the old admin added
+   go on working, so that no run is lost, but the old admin may know those passwords and keys. Remove
+   any that you don't recognize, and replace any that they may have kept.
+
+An admin can remove any admin who was added before them, but not a later one, or themselves.
+
 ### Setting up a controller
 
 Put the date and time in each run's name, as in `2027-01-07T0930`, and don't rely on a counter that can
@@ -54,7 +65,7 @@ counts is taken as a retry, and is never counted.
 | | `POST /password`, `POST /logout` | The first takes `password` and `new_password` |
 | An admin | `POST /ovens/:oven/keys` | Takes the admin's `password` and an optional `label`, and shows the `key` once |
 | | `GET /ovens`, `DELETE /ovens/:oven/keys/:id` | Lists and revokes keys |
-| | `POST /inspectors`, `GET /inspectors`, `DELETE /inspectors/:id` | Manages accounts. The first takes `name` and `password` |
+| | `POST /inspectors`, `GET /inspectors`, `DELETE /inspectors/:id` | Manages accounts. The first takes `name` and `password`, and the last also removes an earlier admin |
 
 The board and each list but `/ovens` take `limit` (50, and up to 500) and `from`, which is the previous
 page's `next`. An error looks like `{"error": "stale_version", "message": "…"}`.

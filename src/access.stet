@@ -2,10 +2,23 @@
 import error
 import server/api_keys
 import server/http
+import server/members
 import server/saved_state { Tx }
 import ./names { Name }
 
+// The lowest role that an admin has. An inspector's is 0.
 pub const admin_role = 1
+
+// server/members lets an admin remove only those whose role is lower, so each new admin gets a role
+// above everyone's. The latest admin can't be removed, so no role is given out twice.
+pub fn role_for_new_admin(everyone: [members.Member]) -> Int {
+  claim result >= admin_role
+  claim every member in everyone { member.role < result }
+
+  var role = admin_role
+  for member in everyone { role = max(role, member.role + 1) }
+  role
+}
 
 // The caller used a key of this oven's.
 pub check Controller { pub readonly oven: Name }

@@ -4,6 +4,7 @@ import server/account
 import server/http { Anyone, NoLimit, Request, Response, SignedIn, Staff }
 import server/members
 import server/verbs { Verbs }
+import ./access
 import ./paging
 import ./state { database }
 
@@ -18,6 +19,13 @@ pub fn add_routes(edit router: http.Router<Text>) {
     group.write("POST /password", change_password)
     group.write("POST /inspectors", add)
   })
+}
+
+// Adds the admin whom the settings name, unless that name has been used before. Call it before
+// serving, while nothing else can change the accounts.
+pub fn add_admin_from_settings() {
+  role = access.role_for_new_admin(database.members().list().items)
+  members.add_admin_from_env("ADMIN_NAME", "ADMIN_PASSWORD", database, role)
 }
 
 // server/members limits guessing itself.

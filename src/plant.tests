@@ -25,7 +25,7 @@ pub fn inspector(admin: TestClient, name: Str) -> TestClient {
 }
 
 pub fn new_key(admin: TestClient, oven: Str) -> Reply {
-  admin.post("/ovens/{oven}/keys", `{"password":"admin password"}`)
+  admin.post("/ovens/{oven}/keys", json.object().put("password", "{admin.name} password").finish())
 }
 
 pub fn controller(admin: TestClient, oven: Str) -> TestClient {
