@@ -14,6 +14,7 @@ To serve a plant, put it behind a TLS proxy, and set `HOSTS` to its name and `ST
 Records are also held in memory, where a million with short names took about 110 MB.
 
 `ADMIN_PASSWORD` is read only when that admin is first added, so change it later by `POST /password`.
+While it's still set, each later start logs that it isn't applied.
 
 After each change, a lot's summary is worked out from all of its records. With 40 boards open and one
 lot changing all the time, the slowest read took 0.2 s when that lot had 120,000 records, and 3.5 s at

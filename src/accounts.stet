@@ -1,5 +1,7 @@
 // The accounts of inspectors and admins. Nobody signs up by themselves: an admin adds inspectors.
 import json { Json }
+import logging
+import settings
 import server/account
 import server/http { Anyone, NoLimit, Request, Response, SignedIn, Staff }
 import server/members
@@ -24,7 +26,17 @@ pub fn add_routes(edit router: http.Router<Text>) {
 // Adds the admin whom the settings name, unless that name has been used before. Call it before
 // serving, while nothing else can change the accounts.
 pub fn add_admin_from_settings() {
-  role = access.role_for_new_admin(database.members().list().items)
+  everyone = database.members()
+  if settings.has("ADMIN_PASSWORD")
+      and settings.text("ADMIN_NAME") is some(name)
+      and everyone.by_name(name) is some(member)
+      and member.role >= access.admin_role {
+    logging.warn(
+      "ADMIN_PASSWORD isn't applied, since ADMIN_NAME is already an admin. To replace an admin, restart with a new ADMIN_NAME and password, log in with those, and remove the old admin by DELETE /inspectors/:id"
+    )
+  }
+
+  role = access.role_for_new_admin(everyone.list().items)
   members.add_admin_from_env("ADMIN_NAME", "ADMIN_PASSWORD", database, role)
 }
 

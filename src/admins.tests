@@ -3,7 +3,7 @@ import json
 import tasks
 import server/members
 import server/saved_state
-import server/scenarios { Reply, TestClient, anonymous, as_user, power_loss, start }
+import server/scenarios { Reply, TestClient, anonymous, as_user, checkpoint, power_loss, start }
 import ./main
 import ./plant { controller, correct, inspector, log_in, new_inspector, report, slot }
 import ./state { database }
@@ -96,6 +96,43 @@ test "a removed admin's name isn't made an admin again, however it's spelled" {
     restart_with("ada")
     expect ada.get("/ovens/north/runs/r1/slots").status() == 401
     expect log_in("ada").get("/inspectors").status() == 403
+  })
+}
+
+// Starts the server, and returns the lines of its log that name ADMIN_PASSWORD.
+fn password_lines(name: Str, password: Str) -> List<Text> {
+  since = checkpoint()
+  start(["ADMIN_NAME={name}", "ADMIN_PASSWORD={password}"])
+  expect since.places_reached(password).is_empty()
+  expect since.places_reached("ada password").is_empty()
+  since.log_lines().filter(line => line.contains("ADMIN_PASSWORD"))
+}
+
+test "the log says that an admin's new ADMIN_PASSWORD isn't applied, and what to do" {
+  with_ada(() => {
+    lines = password_lines(each("ada", "ADA", " ada "), "another secret")
+    expect lines.size == 1
+    expect lines[0].contains("isn't applied") and lines[0].contains("DELETE /inspectors/:id")
+    expect try_password("ada", "another secret").status() == 401
+    expect try_password("ada", "ada password").status() == 200
+  })
+}
+
+test "it says so only if the name is already an admin's, and the password is set" {
+  scenarios.run(main.main, autostart: false, () => {
+    expect password_lines("ada", "ada password").is_empty()
+    expect password_lines("ada", "ada password").size == 1
+    expect password_lines("bea@example.com", "bea password").is_empty()
+    expect password_lines("bea@example.com", "bea password").size == 1
+
+    cy = new_admin("cy")
+    expect new_inspector(cy, "ann").status() == 201 and remove(cy, "ada") == 204
+    expect password_lines("ann", "ann password").is_empty()
+    expect password_lines("ada", "ada password").is_empty()
+
+    since = checkpoint()
+    start(["ADMIN_NAME=cy", "ADMIN_PASSWORD="])
+    expect not since.was_logged("ADMIN_PASSWORD")
   })
 }
 
