@@ -69,7 +69,8 @@ counts is taken as a retry, and is never counted.
 | | `POST /inspectors`, `GET /inspectors`, `DELETE /inspectors/:id` | Manages accounts. The first takes `name` and `password`, and the last also removes an earlier admin |
 
 The board and each list but `/ovens` take `limit` (50, and up to 500) and `from`, which is the previous
-page's `next`. An error looks like `{"error": "stale_version", "message": "…"}`.
+page's `next`. An error looks like `{"error": "stale_version", "message": "…"}`. A new name that's refused
+gets 400, with a `field` that says where it is, such as `slots[2].lot` for a report's third slot.
 
 ## What's proved, and what isn't
 

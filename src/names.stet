@@ -1,7 +1,8 @@
 // The names that the plant gives its ovens, runs and lots. They're compared exactly.
+import error
 import unicode
 
-// Every saved name has to meet this, so it can't be made stricter. `State.rules` asks more of a
+// Every saved name has to meet this, so it can't be made stricter. `check_new` asks more of a
 // name that's used for the first time.
 pub type Name = Text
   where 1 <= it.size <= 100, "must have 1 to 100 bytes",
@@ -23,6 +24,21 @@ pub fn fits_in_path(name: Str) -> Bool {
   reads_as_route =
     name.contains("/") and name.split('/').filter(part => part != "").last() == "slots"
   not has_dot_part and not reads_as_route and not name.contains("\u{fffd}")
+}
+
+// Refuses a name that can't be brought into use. `field` says where it is in the request.
+pub fn check_new(field: Str, name: Str) {
+  claim succeeds == (has_visible_ends(name) and fits_in_path(name))
+
+  if not has_visible_ends(name) {
+    refusal = error.bad_request("can't begin or end with a space or an invisible character")
+    fail error.with_field(refusal, field)
+  }
+
+  if not fits_in_path(name) {
+    refusal = error.bad_request("can't have . or .. as a part, have U+FFFD, or end in /slots")
+    fail error.with_field(refusal, field)
+  }
 }
 
 test "a name is short, printable and has no space at either end" {

@@ -1,14 +1,58 @@
 // Which names the routes take for a lot, a run or an oven.
 import unicode
-import server/scenarios { TestClient, anonymous }
-import ./plant { controller, correct, log_in, new_key, report, slot, with_server }
+import server/scenarios { Reply, TestClient, anonymous, stored_rows }
+import ./plant { controller, correct, inspector, log_in, new_key, report, slot, with_server }
+
+const unseen_end = "can't begin or end with a space or an invisible character"
+const no_path = "can't have . or .. as a part, have U+FFFD, or end in /slots"
+
+fn expect_refused(reply: Reply, field: Str, reason: Str) {
+  expect reply.status() == 400 and reply.text_at("error") == "bad_request"
+  expect reply.text_at("field") == field and reply.text_at("message") == "{field}: {reason}"
+}
+
+test "a refusal points out the name at fault, and saves nothing" with scenarios {
+  with_server(() => {
+    admin = log_in("admin")
+    (north, ann) = (controller(admin, "north"), inspector(admin, "ann"))
+    _ = report(north, "r1", [slot(1, "L-7", 30, 20, 9, 1)])
+    _ = report(north, "r2", [slot(1, "L-7", 10, 10)])
+    saved = stored_rows()
+
+    (first, last) = (slot(5, "L-7", 10, 10), slot(9, "27/../A", 10, 10))
+    (padded, put_right) = (slot(6, "L-7\u{200b}", 10, 10), slot(6, "L-7", 10, 10))
+    expect_refused(report(north, "r3", [first, padded, last]), "slots[1].lot", unseen_end)
+    expect_refused(report(north, "r3", [first, put_right, last]), "slots[2].lot", no_path)
+    expect_refused(report(north, "r3", [last, padded]), "slots[0].lot", no_path)
+    expect_refused(
+      correct(ann, "/ovens/north/runs/r2/slots/1", 1, "A/slots", 10, 10),
+      "lot",
+      no_path,
+    )
+    expect_refused(report(north, "r4%C2%A0", [first]), "run", unseen_end)
+    expect_refused(new_key(admin, "south%C2%A0"), "oven", unseen_end)
+
+    expect stored_rows() == saved
+    expect ann.get("/ovens/north/runs/r3/slots").int_at("slots.size") == 0
+    expect ann.get("/ovens/north/runs/r2/slots").int_at("slots.0.version") == 1
+    expect anonymous().get("/lots/L-7").int_at("yield_bp") == 7500
+    ovens = admin.get("/ovens")
+    expect ovens.int_at("ovens.size") == 1 and ovens.text_at("ovens.0.oven") == "north"
+  })
+}
+
+test "a report with no slots brings in no name, so it isn't refused for one" with scenarios {
+  with_server(() => {
+    expect report(controller(log_in("admin"), "north"), "r4%C2%A0", []).status() == 200
+  })
+}
 
 test "a space or a mark that nobody can see doesn't split a lot in two" with scenarios {
   with_server(() => {
     north = controller(log_in("admin"), "north")
     _ = report(north, "r1", [slot(1, "L-7", 10, 10)])
     for lot in ["L-7\u{a0}", "L-7\u{200b}", "\u{feff}L-7"] {
-      expect report(north, "r2", [slot(1, lot, 10, 0)]).status() == 409
+      expect_refused(report(north, "r2", [slot(1, lot, 10, 0)]), "slots[0].lot", unseen_end)
     }
 
     expect anonymous().get("/lots").int_at("lots.size") == 1
@@ -68,7 +112,7 @@ test "a lot isn't saved under a name that no path can ask for" with scenarios {
   with_server(() => {
     north = controller(log_in("admin"), "north")
     for lot in ["Charge-\u{fffd}1", "27/../A", "./A", "A/slots"] {
-      expect report(north, "r1", [slot(1, lot, 10, 9)]).status() == 409
+      expect_refused(report(north, "r1", [slot(1, lot, 10, 9)]), "slots[0].lot", no_path)
     }
 
     expect anonymous().get("/lots").int_at("lots.size") == 0
@@ -91,9 +135,9 @@ type Pieces = List<Mark> where it.size <= 6
 
 // Reports a slot of this lot. Unless that's refused, the lot's routes have to find it.
 fn expect_found_if_saved(admin: TestClient, north: TestClient, number: Int, lot: Str) {
-  status = report(north, "r1", [slot(number, lot, 10, 9)]).status()
-  if status != 201 {
-    expect status == if Name.of(lot) is none { 400 } else { 409 }
+  reply = report(north, "r1", [slot(number, lot, 10, 9)])
+  if reply.status() != 201 {
+    expect reply.status() == 400 and reply.text_at("field") == "slots[0].lot"
     return
   }
 

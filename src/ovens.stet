@@ -19,10 +19,10 @@ data OvenView { oven: Text, keys: List<api_keys.Key> }
 data OvenList is Json { ovens: List<OvenView> }
 
 fn list(_: Staff<Text>, request: Request) -> OvenList {
-  names = database.read(request, state => state.ovens.all().keys())
+  ovens = database.read(request, state => state.ovens.all().keys())
   everyone = database.members()
   OvenList {
-    ovens: names.map(oven => OvenView { oven, keys: api_keys.list(everyone, :team(oven)) }),
+    ovens: ovens.map(oven => OvenView { oven, keys: api_keys.list(everyone, :team(oven)) }),
   }
 }
 
@@ -38,7 +38,11 @@ fn add_key(admin: Staff<Text>, request: Request, oven: Name, new: NewKey) -> Res
     database,
     password_grace: 0s,
     (state, tx, key) => {
-      if not state.ovens.has(oven) { state.ovens.insert(oven, Oven { added_at: tx.now }) }
+      if not state.ovens.has(oven) {
+        names.check_new("oven", oven)
+        state.ovens.insert(oven, Oven { added_at: tx.now })
+      }
+
       http.json_of(201, key)
     },
     rights: :team(oven),

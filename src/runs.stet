@@ -48,10 +48,26 @@ fn add_report(
   )
 
   database.write(request, caller, (state, tx) => {
-    receipt = save_slots(edit state, access.controller(tx, caller, oven), run, sent.slots, tx.now)
+    by = access.controller(tx, caller, oven)
+    check_new_names(state, oven, run, sent.slots)
+    receipt = save_slots(edit state, by, run, sent.slots, tx.now)
     status: u16 = if receipt.added > 0 { 201 } else { 200 }
     http.json_of(status, receipt)
   })
+}
+
+// Only a slot that has no record brings in a name, so a retry passes even if its lot is now empty.
+fn check_new_names(state: State, oven: Name, run: Name, items: [SlotReport]) {
+  if not items.is_empty() and state.slots.count_under((oven, run)) == 0 {
+    names.check_new("run", run)
+  }
+
+  for index, item in items {
+    lot = item.outcome.value.lot
+    if not state.lots.has(lot) and not state.slots.has((oven, run, item.slot)) {
+      names.check_new("slots[{index}].lot", lot)
+    }
+  }
 }
 
 fn save_slots(
@@ -104,7 +120,9 @@ fn correct(
 
   database.write(request, caller, (state, tx) => {
     id: SlotId = (oven, run, slot)
-    record = state.correct(access.inspector(tx), id, sent.version, sent.outcome.value, tx.now)
+    (by, outcome) = (access.inspector(tx), sent.outcome.value)
+    if not state.lots.has(outcome.lot) { names.check_new("lot", outcome.lot) }
+    record = state.correct(by, id, sent.version, outcome, tx.now)
     http.json_of(200, slot_view(id, record))
   })
 }

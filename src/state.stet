@@ -50,17 +50,12 @@ pub State is saved_state.Stored {
     by_admin = ovens.all_changes(before.ovens, (_, _, _) => tx.role >= access.admin_role)
     tx.guard_rule("only an admin adds an oven", by_admin)
 
-    tx.guard_rule(
-      "a new name has visible ends",
-      after.all_new_names(before, name => has_visible_ends(name)),
-      "a name can't begin or end with a space or an invisible character",
-    )
+    // Routes call `names.check_new` first, so that a refusal says which name is at fault.
+    ends_are_visible = after.all_new_names(before, name => has_visible_ends(name))
+    tx.guard_rule("a new name has visible ends", ends_are_visible)
 
-    tx.guard_rule(
-      "a new name fits in a path",
-      after.all_new_names(before, name => fits_in_path(name)),
-      "a name can't have . or .. as a part, have U+FFFD, or end in /slots",
-    )
+    names_fit = after.all_new_names(before, name => fits_in_path(name))
+    tx.guard_rule("a new name fits in a path", names_fit)
 
     reports_stay = slots.all_changes(before.slots, (_, old_record, new_record) => {
       old_record is not some(was) or (new_record is some(now) and now.reported() == was.reported())

@@ -139,7 +139,7 @@ fn add_slot_to(edit state: State, run: Name, slot: Int, lot: Name) {
 }
 
 test "a new name has visible ends, and one that's already saved goes on working" {
-  rule = "a name can't begin or end with a space or an invisible character"
+  rule = "a new name has visible ends"
   padded: Name = "A\u{a0}"
   oven = Oven { added_at: Moment.epoch() }
   expect broken_rule(State {}, 1, state => state.ovens.insert(padded, oven)) == rule
