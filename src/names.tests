@@ -32,7 +32,7 @@ test "a refusal points out the name at fault, and saves nothing" with scenarios 
     expect_refused(report(north, "r4%C2%A0", [first]), "run", unseen_end)
     expect_refused(new_key(admin, "south%C2%A0"), "oven", unseen_end)
 
-    expect stored_rows() == saved
+    expect not saved.is_empty() and stored_rows() == saved
     expect ann.get("/ovens/north/runs/r3/slots").int_at("slots.size") == 0
     expect ann.get("/ovens/north/runs/r2/slots").int_at("slots.0.version") == 1
     expect anonymous().get("/lots/L-7").int_at("yield_bp") == 7500

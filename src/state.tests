@@ -150,3 +150,12 @@ test "a new name has visible ends, and one that's already saved goes on working"
   add_slot_to(edit saved, padded, 1, padded)
   expect broken_rule(saved, 0, state => add_slot_to(edit state, padded, 2, padded)) is none
 }
+
+test "a new name fits in a path, and one that's already saved goes on working" {
+  expect broken_rule(State {}, 0, state => add_slot_to(edit state, "r1", 1, "A/slots"))
+    == "a new name fits in a path"
+
+  var saved = State {}
+  add_slot_to(edit saved, "r1", 1, "A/slots")
+  expect broken_rule(saved, 0, state => add_slot_to(edit state, "r1", 2, "A/slots")) is none
+}

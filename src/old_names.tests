@@ -1,0 +1,95 @@
+// Data from before new names were checked may have names that would now be refused.
+import server/rules
+import server/saved_state { Tx }
+import server/scenarios { anonymous }
+import server/store
+import ./main
+import ./plant { controller, correct, log_in, new_key, report, slot }
+import ./slots { Outcome, SlotId, SlotRecord }
+import ./state { Lot, LotIndexes, Oven, SlotIndexes }
+import ./names
+
+with scenarios
+
+// The same tables as State's, with no rules.
+type OldState {
+  ovens: store.Table<Text, Oven> = store.Table(),
+  slots: store.Table<SlotId, SlotRecord, store.InMemory, SlotIndexes> = store.Table(),
+  lots: store.Table<Text, Lot, store.InMemory, LotIndexes> = store.Table(),
+  revision: Int = 0,
+}
+
+OldState is store.Tables
+
+OldState is saved_state.Stored {
+  keeps_members = true
+  fn rules(_before: OldState, _after: OldState, edit _tx: Tx) {}
+}
+
+const old_oven = "north\u{a0}"
+const old_run = "r1\u{a0}"
+
+fn save_old_data(lot: names.Name) {
+  database = saved_state.Database<OldState>.new()
+  with saved_state.Store = database.open() {
+    database.change(rules.no_caller(), (state, tx) => {
+      outcome = Outcome { lot, loaded: 10, good: 9, scrap: 0, rework: 0 }
+      state.ovens.put(old_oven, Oven { added_at: tx.now })
+      state.slots.put((old_oven, old_run, 1), SlotRecord { outcome, reported_at: tx.now })
+      state.lots.put(lot, Lot { revision: 1 })
+      state.revision = 1
+    })
+  }
+}
+
+// Slot 1 of the old run has 9 good parts of 10, in this lot.
+fn with_old_lot(lot: names.Name, scene: fn()) {
+  scenarios.run(
+    () => {
+      save_old_data(lot) catch _ { return 1 }
+      main.main()
+    },
+    settings: ["ADMIN_NAME=admin", "ADMIN_PASSWORD=admin password"],
+    scene,
+  )
+}
+
+test "an oven, a run and a lot that are in use go on working" {
+  lot: names.Name = each("L-7\u{200b}", "A/slots")
+  with_old_lot(lot, () => {
+    admin = log_in("admin")
+    (oven, run) = (old_oven.percent_encode(), old_run.percent_encode())
+    expect new_key(admin, oven).status() == 201
+    north = controller(admin, oven)
+    expect report(north, run, [slot(2, lot, 10, 9), slot(3, "B", 10, 9)]).status() == 201
+    expect report(north, "r2", [slot(1, lot, 10, 9)]).status() == 201
+    expect correct(admin, "/ovens/{oven}/runs/{run}/slots/3", 1, lot, 10, 9).status() == 200
+    expect anonymous().get("/lots").int_at("lots.0.slots") == 4
+
+    // A run's name is only in use at its own oven.
+    refusal = report(controller(admin, "south"), run, [slot(1, "B", 10, 9)])
+    expect refusal.status() == 400 and refusal.text_at("field") == "run"
+  })
+}
+
+test "once such a lot is emptied, a retry still passes, and nothing else brings it back" {
+  lot: names.Name = each("L-7\u{200b}", "A/slots")
+  with_old_lot(lot, () => {
+    admin = log_in("admin")
+    (oven, run) = (old_oven.percent_encode(), old_run.percent_encode())
+    (north, first_slot) = (controller(admin, oven), "/ovens/{oven}/runs/{run}/slots/1")
+    expect correct(admin, first_slot, 1, lot, 10, 8).status() == 200
+    expect correct(admin, first_slot, 2, "B", 10, 8).status() == 200
+
+    retry = slot(1, lot, 10, 9)
+    expect report(north, run, [retry]).status() == 200
+    expect report(north, run, [retry, slot(2, "B", 10, 9)]).status() == 201
+    expect report(north, run, [slot(1, lot, 10, 0)]).text_at("error") == "already_reported"
+
+    new_slot = report(north, run, [retry, slot(3, lot, 10, 9)])
+    expect new_slot.status() == 400 and new_slot.text_at("field") == "slots[1].lot"
+    moved_back = correct(admin, first_slot, 3, lot, 10, 9)
+    expect moved_back.status() == 400 and moved_back.text_at("field") == "lot"
+    expect anonymous().get("/lots").int_at("lots.size") == 1
+  })
+}
