@@ -26,9 +26,11 @@ pub fn fits_in_path(name: Str) -> Bool {
   not has_dot_part and not reads_as_route and not name.contains("\u{fffd}")
 }
 
+pub spec fn may_be_new(name: Str) -> Bool { has_visible_ends(name) and fits_in_path(name) }
+
 // Refuses a name that can't be brought into use. `field` says where it is in the request.
 pub fn check_new(field: Str, name: Str) {
-  claim succeeds == (has_visible_ends(name) and fits_in_path(name))
+  claim succeeds == may_be_new(name)
 
   if not has_visible_ends(name) {
     refusal = error.bad_request("can't begin or end with a space or an invisible character")

@@ -58,6 +58,13 @@ fn add_report(
 
 // Only a slot that has no record brings in a name, so a retry passes even if its lot is now empty.
 fn check_new_names(state: State, oven: Name, run: Name, items: [SlotReport]) {
+  claim succeeds == every item in items {
+    lot = item.outcome.value.lot
+    state.slots.row((oven, run, item.slot)) is not none
+      or ((state.slots.count_under((oven, run)) > 0 or names.may_be_new(run))
+        and (state.lots.row(lot) is not none or names.may_be_new(lot)))
+  }
+
   if not items.is_empty() and state.slots.count_under((oven, run)) == 0 {
     names.check_new("run", run)
   }
