@@ -58,6 +58,13 @@ try:
     assert (big["loaded"], big["yield_bp"]) == (records * MAX_COUNT, 9999), big
     call("POST", "/ovens/north/runs/x/slots", {"slots": []}, keys[0], 413, MAX_BODY + 1)
 
+    # The longest report, with a new lot in each slot, is refused for its last one.
+    slots = [{"slot": n, **outcome(str(n), 1)} for n in range(SLOTS_PER_RUN)]
+    slots[-1]["lot"] = "A/slots"
+    refusal = call("POST", "/ovens/north/runs/x/slots", {"slots": slots}, keys[0], 400, MAX_BODY)
+    assert refusal["field"] == f"slots[{SLOTS_PER_RUN - 1}].lot", refusal
+    call("GET", "/lots/0", status=404)
+
     # An open board hears of a correction, and many boards then share one new summary.
     stream = connect()
     stream.request("GET", "/events")
