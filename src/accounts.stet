@@ -23,17 +23,19 @@ pub fn add_routes(edit router: http.Router<Text>) {
   })
 }
 
+const password_not_applied: LogLine = "ADMIN_PASSWORD isn't applied, since ADMIN_NAME is already an admin. To replace an admin, restart with a new ADMIN_NAME and password, log in with those, and remove the old admin by DELETE /inspectors/:id"
+
 // Adds the admin whom the settings name, unless that name has been used before. Call it before
 // serving, while nothing else can change the accounts.
 pub fn add_admin_from_settings() {
   everyone = database.members()
-  if settings.has("ADMIN_PASSWORD")
-      and settings.text("ADMIN_NAME") is some(name)
+  if settings.text("ADMIN_NAME") is some(name)
       and everyone.by_name(name) is some(member)
       and member.role >= access.admin_role {
-    logging.warn(
-      "ADMIN_PASSWORD isn't applied, since ADMIN_NAME is already an admin. To replace an admin, restart with a new ADMIN_NAME and password, log in with those, and remove the old admin by DELETE /inspectors/:id"
-    )
+    if settings.has("ADMIN_PASSWORD") { logging.warn(password_not_applied) }
+
+    // server/members would log that there's no such admin, since they don't have the next role.
+    return
   }
 
   role = access.role_for_new_admin(everyone.list().items)

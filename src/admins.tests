@@ -118,7 +118,17 @@ test "the log says that an admin's new ADMIN_PASSWORD isn't applied, and what to
   })
 }
 
-test "it says so only if the name is already an admin's, and the password is set" {
+test "the log says nothing else about an admin who is still there, whatever their place" {
+  with_ada(() => {
+    restart_with("bea")
+    since = checkpoint()
+    restart_with(each("ada", "bea"))
+    about_admins = since.log_lines().filter(line => line.contains("admin"))
+    expect about_admins.size == 1 and about_admins[0].contains("ADMIN_PASSWORD")
+  })
+}
+
+test "the log names ADMIN_PASSWORD only if the name is already an admin's, and the password is set" {
   scenarios.run(main.main, autostart: false, () => {
     expect password_lines("ada", "ada password").is_empty()
     expect password_lines("ada", "ada password").size == 1
@@ -132,7 +142,7 @@ test "it says so only if the name is already an admin's, and the password is set
 
     since = checkpoint()
     start(["ADMIN_NAME=cy", "ADMIN_PASSWORD="])
-    expect not since.was_logged("ADMIN_PASSWORD")
+    expect not since.was_logged("ADMIN_PASSWORD") and not since.was_logged("admin")
   })
 }
 
