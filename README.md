@@ -94,6 +94,10 @@ gets 400, with a `field` that says where it is, such as `slots[2].lot` for a rep
 - Whichever route adds or corrects a record, its old and new lots each get a newer revision in the same
   change, or leave the board if they have no records left. Saving one report's slot or one correction
   leaves the other lots' revisions alone.
+- The role that's worked out for a new admin is above 0, and above that of every account it's compared
+  with. That it's compared with them all, and decides who can remove whom, is only tested.
+- A report passes the check on new names exactly when each slot already has a record, or has a run and a
+  lot whose names are in use or allowed. Which names are allowed is only tested.
 
 **Where the proofs stop:**
 - They take on trust that the cache returns only what it was given, and that a reading of the store
@@ -105,7 +109,8 @@ gets 400, with a `field` that says where it is, such as `slots[2].lot` for a rep
 
 **Checked at run time:**
 - Good, scrap and rework never exceed loaded, wherever a record is read from a request or built.
-- Each caller's key, session and role, and that only an admin adds an oven.
+- Each caller's key, session and role, that only an admin adds an oven, and that an account is removed
+  only by someone with a higher role.
 - That a new name has nothing unseen at either end, and fits in a path, whichever route brings it in.
 - That a summary from the cache has the lot and the revision that were asked for.
 
@@ -116,7 +121,10 @@ gets 400, with a `field` that says where it is, such as `slots[2].lot` for a rep
 - That a read after a commit never gets an earlier summary, from end to end, by racing reads with writes.
 - That acknowledged changes survive crashes, power cuts and a full disk.
 - Who may use each route, and paging.
-- That every new lot can be asked for by its name.
+- That an admin can remove just those added before them, through restarts and on older data, and that a
+  removed admin's password and tokens never work again, through races, crashes and power cuts.
+- That every new lot can be asked for by its name, and that names in older data go on working.
+- That a refusal points out the name at fault, and that a refused request saves nothing.
 - That passwords, keys and tokens aren't logged or saved, and that no reply tells a visitor or another
   oven who corrected a record, or how a lot's totals are split among its slots.
 - That an open board follows each change, never goes back, reconnects, and hides its figures when it
