@@ -6,23 +6,37 @@ None.
 ## Rules that must always hold
 1. In every slot record, good, scrap and rework together never exceed the number loaded.
 2. A lot's yield is its good parts over its loaded parts, across all its runs, in basis points
-   rounded down. Rework isn't good. It never exceeds 10000.
+   rounded down. Rework isn't good, and a rebake's parts count as loaded again. It never exceeds 10000.
 3. A slot is counted once. A correction replaces its record, so the old and new counts are never
    both included, and a retry adds nothing.
-4. Once a change to a lot commits, the board never shows that lot's earlier summary again.
+4. Once a change to a lot commits, the board never shows that lot's earlier summary again, and no list
+   includes or omits the lot because of it.
 5. Only an oven's own controller reports its slots, and only an inspector corrects them.
 6. A report or a correction that was acknowledged is never lost, or overwritten by someone who
    hadn't seen it.
 7. A new admin can remove every earlier one, and no earlier one can remove them.
 8. Once an admin's removal is acknowledged, their password and tokens never work again.
 9. A refused request saves nothing.
+10. A part counts once, however often it's baked: while nothing is unmatched, a lot's good, scrap and
+    waiting together never exceed its started.
+11. A final yield is never below the first-pass yield, or above 10000.
+12. A lot's figures depend only on its current records, and never on the order they came in. No report
+    or correction is refused for leaving parts unmatched.
 
 ## Other rules
 - The board and the lots' summaries are open to anyone who can reach the server.
 - The wall shows the latest 50 lots to change, unless `limit` says otherwise. It doesn't scroll or turn
   its pages by itself.
-- Parts that were loaded but never counted aren't good. A reworked part that's loaded again counts as
-  loaded again.
+- Parts that were loaded but never counted aren't good, and aren't waiting.
+- `rebake` is true or false. Anything else, even null, gets 400 with `field` `slots[N].rebake`, or
+  `rebake` in a correction.
+- `rebake` is part of a report, so one that differs only in that gets 409. False and left out are the
+  same report. Records from before there were rebakes aren't rebakes.
+- Rework and rebakes are matched only by a lot's totals. So what a rebake sends to rework again counts
+  toward matching that same rebake.
+- The wall shows a lot's unmatched parts in place of its final yield, in a warning color. It shows any
+  other null yield as "nothing started".
+- Any `show` but `rework`, even an empty one, gets 400 with `field` `show` on `/` and `/lots`.
 - A slot is known by its oven, run and number. Two ovens may use the same run name, but an oven never
   uses a run's name again. A run may be reported in several requests.
 - The same report of a slot is taken as a retry, and changes nothing. A second, different one gets 409.
