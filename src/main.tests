@@ -3,7 +3,10 @@ import tasks
 import server/access_test { Customer }
 import server/request_search
 import server/scenarios { Reply, TestClient, anonymous, power_loss, start }
-import ./plant { controller, correct, inspector, log_in, new_inspector, report, slot, with_server }
+import ./plant {
+  amendment, controller, correct, inspector, log_in, new_inspector, report, slot, with_rebake,
+  with_server,
+}
 
 with scenarios
 
@@ -95,8 +98,12 @@ fn set_up_plant(name: Str) -> Customer {
   admin = log_in("admin")
   (ann, oven) = (inspector(admin, name), controller(admin, "{name}-oven"))
   spare_id = new_inspector(admin, "{name}-spare").text_at("id")
-  _ = report(oven, "r1", [slot(1, "A", 10, 7, 2, 1), slot(2, "B", 2, 2)])
+  _ = report(oven, "r1", [slot(1, "A", 10, 7, 2, 1), with_rebake(slot(2, "B", 2, 2))])
   _ = correct(ann, "/ovens/{oven.name}/runs/r1/slots/2", 1, "A", 2, 1)
+  _ = ann.put(
+    "/ovens/{oven.name}/runs/r1/slots/1",
+    with_rebake(amendment(1, "A", 10, 7, 1, 2), "false"),
+  )
   _ = admin.delete("/inspectors/{spare_id}")
   Customer {
     people: [admin, ann, oven],

@@ -1,8 +1,7 @@
 // Compares the server with a plain model, written from SPEC.md and NOTES.md, that has no cache and
 // no index.
-import json
 import server/scenarios { OpenStream, TestClient, anonymous, kill, power_loss, start }
-import ./plant { controller, inspector, log_in, slot, with_server }
+import ./plant { amendment, controller, inspector, log_in, slot, with_rebake, with_server }
 
 with scenarios
 
@@ -16,9 +15,26 @@ type Parts = Int where 0 <= it <= 7
 type Uncounted = Int where -1 <= it <= 3
 
 data Place { oven: OvenName, run: Few, slot: Few }
-data Counts { lot: LotName, good: Parts, scrap: Parts, rework: Parts, uncounted: Uncounted }
+
+// A request leaves `rebake` out if it's none. A record's is never none.
+data Counts {
+  lot: LotName,
+  good: Parts,
+  scrap: Parts,
+  rework: Parts,
+  uncounted: Uncounted,
+  rebake: Bool? = none,
+}
 
 fn Counts.loaded(self) -> Int { @good + @scrap + @rework + @uncounted }
+
+fn Counts.or_rebake(self, rebake: Bool?) -> Counts {
+  Counts { ..self, rebake: @rebake else rebake }
+}
+
+fn Counts.add_rebake_to(self, object: Str) -> Text {
+  if @rebake is some(value) { with_rebake(object, "{value}") } else { object }
+}
 
 // One slot of a report. With `repeats`, a slot that has a record is sent as it was the first time.
 data Line { slot: Few, counts: Counts, repeats: Bool = false }
@@ -63,10 +79,11 @@ fn Model.report(edit self, sent: Report, has_own_key: Bool) -> (Int, Int) {
   var added = List<(Place, Counts)>()
   for line in sent.lines {
     place = Place { oven: sent.oven, run: sent.run, slot: line.slot }
+    counts = line.counts.or_rebake(false)
     if @records.get(place) is some(record) {
-      if record.reported != line.counts { return (409, 0) }
+      if record.reported != counts { return (409, 0) }
     } else {
-      added.push((place, line.counts))
+      added.push((place, counts))
     }
   }
 
@@ -80,7 +97,13 @@ fn Model.correct(edit self, by: Person, place: Place, version: Int, counts: Coun
   if counts.uncounted < 0 or version < 1 { return 400 }
   was = copy @records.get(place) else return 404
   if version != was.version { return 409 }
-  @records[place] = Record { ..was, counts, version: version + 1, corrector: by }
+  @records[place] = Record {
+    ..was,
+    counts: counts.or_rebake(was.counts.rebake),
+    version: version + 1,
+    corrector: by,
+  }
+
   @note_change([was.counts.lot, counts.lot])
   200
 }
@@ -107,7 +130,7 @@ fn open_events() -> OpenStream {
 fn Plant.report(edit self, sent: Report, has_own_key: Bool = true) -> Int {
   lines = sent.lines.map(line => {
     Counts { lot, good, scrap, rework, .. } = line.counts
-    slot(line.slot, lot.name, line.counts.loaded(), good, scrap, rework)
+    line.counts.add_rebake_to(slot(line.slot, lot.name, line.counts.loaded(), good, scrap, rework))
   })
 
   var client = copy @ovens[if has_own_key { Int(sent.oven) } else { 1 - Int(sent.oven) }]
@@ -124,14 +147,9 @@ fn Plant.report(edit self, sent: Report, has_own_key: Bool = true) -> Int {
 }
 
 fn send_correction(by: TestClient, place: Place, version: Int, counts: Counts) -> Int {
-  body = json.object()
-    .put("version", version)
-    .put("lot", counts.lot.name)
-    .put("loaded", counts.loaded())
-    .put("good", counts.good)
-    .put("scrap", counts.scrap)
-    .put("rework", counts.rework)
-  by.put("/ovens/{place.oven.name}/runs/{place.run}/slots/{place.slot}", body.finish()).status()
+  Counts { lot, good, scrap, rework, .. } = counts
+  body = counts.add_rebake_to(amendment(version, lot.name, counts.loaded(), good, scrap, rework))
+  by.put("/ovens/{place.oven.name}/runs/{place.run}/slots/{place.slot}", body).status()
 }
 
 fn Plant.correct(edit self, by: Person, place: Place, lead: Lead, counts: Counts) -> Int {
@@ -210,7 +228,7 @@ fn expected_figures(lot: LotName, records: Map<Place, Record>) -> (Text, Text) {
 
 fn counts_json(counts: Counts) -> Text {
   "\"lot\":\"{counts.lot.name}\",\"loaded\":{counts.loaded()},\"good\":{counts.good},"
-    + "\"scrap\":{counts.scrap},\"rework\":{counts.rework}"
+    + "\"scrap\":{counts.scrap},\"rework\":{counts.rework},\"rebake\":{counts.rebake == true}"
 }
 
 fn Plant.expect_records(self, lot: LotName, records: Map<Place, Record>) {
@@ -328,6 +346,11 @@ test "the server matches the model for each outcome that a step can have" {
     (:restart(true), 0),
     (:correct(:admin, place, 0, empty), 200),
     (:report(north_run(1, [first, Line { slot: 1, counts: in_a }])), 201),
+    (:report(north_run(1, [Line { slot: 0, counts: in_a.or_rebake(false) }])), 200),
+    (:report(north_run(1, [Line { slot: 0, counts: in_a.or_rebake(true) }])), 409),
+    (:correct(:ann, place, 0, in_a.or_rebake(true)), 200),
+    (:correct(:ann, place, 0, in_b), 200),
+    (:correct(:ann, place, 0, in_b.or_rebake(false)), 200),
   ]
 
   with_server(() => {

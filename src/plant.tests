@@ -51,19 +51,36 @@ pub fn slot(
     .finish()
 }
 
+// Adds a `rebake` to the JSON of a slot or a correction. `value` is JSON too.
+pub fn with_rebake(object: Str, value: Str = "true") -> Text {
+  object.trim_suffix("}") + ",\"rebake\":{value}}"
+}
+
 // Posts to the oven that the client is named for.
 pub fn report(oven: TestClient, run: Str, slots: [Text]) -> Reply {
   oven.post("/ovens/{oven.name}/runs/{run}/slots", `{"slots":[` + slots.join(",") + "]}")
 }
 
-// `path` is that of a slot, and the parts that aren't good are scrap.
-pub fn correct(by: TestClient, path: Str, version: Int, lot: Str, loaded: Int, good: Int) -> Reply {
-  body = json.object()
+// The body of a correction.
+pub fn amendment(
+  version: Int,
+  lot: Str,
+  loaded: Int,
+  good: Int,
+  scrap: Int = 0,
+  rework: Int = 0,
+) -> Text {
+  json.object()
     .put("version", version)
     .put("lot", lot)
     .put("loaded", loaded)
     .put("good", good)
-    .put("scrap", loaded - good)
-    .put("rework", 0)
-  by.put(path, body.finish())
+    .put("scrap", scrap)
+    .put("rework", rework)
+    .finish()
+}
+
+// `path` is that of a slot, and the parts that aren't good are scrap.
+pub fn correct(by: TestClient, path: Str, version: Int, lot: Str, loaded: Int, good: Int) -> Reply {
+  by.put(path, amendment(version, lot, loaded, good, loaded - good))
 }

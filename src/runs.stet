@@ -7,7 +7,7 @@ import server/verbs { Verbs }
 import ./access { Controller }
 import ./names { Name }
 import ./paging
-import ./slots { Outcome, SlotId, SlotNumber, SlotRecord, Version }
+import ./slots { Amendment, Outcome, SlotId, SlotNumber, SlotRecord, Version }
 import ./state { State, database }
 
 pub fn add_routes(edit router: http.Router<Text>) {
@@ -110,7 +110,7 @@ spec fn is_saved(state: State, oven: Text, run: Text, item: SlotReport) -> Bool 
 }
 
 // `version` is that of the record that the inspector saw.
-data SlotCorrection is Json { version: Version, outcome: format.Flat<Outcome> }
+data SlotCorrection is Json { version: Version, amendment: format.Flat<Amendment> }
 
 fn correct(
   caller: SignedIn<Text>,
@@ -121,15 +121,15 @@ fn correct(
   sent: SlotCorrection,
 ) -> Response {
   // The version that's checked is the one that the inspector saw, and not just the latest.
-  claim before State.correct(_, _, id, seen, outcome, _) {
-    id == (oven, run, slot) and seen == sent.version and outcome == sent.outcome.value
+  claim before State.correct(_, _, id, seen, amendment, _) {
+    id == (oven, run, slot) and seen == sent.version and amendment == sent.amendment.value
   }
 
   database.write(request, caller, (state, tx) => {
     id: SlotId = (oven, run, slot)
-    (by, outcome) = (access.inspector(tx), sent.outcome.value)
-    if not state.lots.has(outcome.lot) { names.check_new("lot", outcome.lot) }
-    record = state.correct(by, id, sent.version, outcome, tx.now)
+    (by, amendment) = (access.inspector(tx), sent.amendment.value)
+    if not state.lots.has(amendment.lot) { names.check_new("lot", amendment.lot) }
+    record = state.correct(by, id, sent.version, amendment, tx.now)
     http.json_of(200, slot_view(id, record))
   })
 }

@@ -1,6 +1,6 @@
 import tasks
 import server/scenarios { anonymous }
-import ./plant { controller, inspector, log_in, report, slot, with_server }
+import ./plant { amendment, controller, inspector, log_in, report, slot, with_rebake, with_server }
 
 with scenarios
 
@@ -150,5 +150,58 @@ test "an inspector finds a lot's records in every run" {
     expect found.contains(`"oven":"north","run":"r2","slot":5`)
       and found.contains(`"oven":"south","run":"r1","slot":1`)
     expect anonymous().get("/lots/27%2FA/slots").status() == 401
+  })
+}
+
+test "rebake is part of a report, and false is the same as leaving it out" {
+  with_server(() => {
+    admin = log_in("admin")
+    north = controller(admin, "north")
+    (first, second) = (slot(1, "A", 10, 5, 0, 5), slot(2, "A", 5, 5))
+    expect report(north, "r1", [first, with_rebake(second)]).status() == 201
+    saved = admin.get("/ovens/north/runs/r1/slots")
+    expect saved.json_at("slots.0.rebake") == "false" and saved.json_at("slots.1.rebake") == "true"
+
+    again = report(north, "r1", [with_rebake(first, "false"), with_rebake(second)])
+    expect again.body == `{"added":0,"repeated":2}`
+    for different in [with_rebake(first), second, with_rebake(second, "false")] {
+      expect report(north, "r1", [different]).text_at("error") == "already_reported"
+    }
+  })
+}
+
+test "a correction sets or clears rebake, and keeps it if it's left out" {
+  with_server(() => {
+    admin = log_in("admin")
+    north = controller(admin, "north")
+    _ = report(north, "r1", [slot(1, "A", 10, 9)])
+    for (body, rebake) in [
+      (with_rebake(amendment(1, "A", 10, 9)), "true"),
+      (amendment(2, "B", 10, 8), "true"),
+      (with_rebake(amendment(3, "B", 10, 8), "false"), "false"),
+      (amendment(4, "B", 10, 7), "false"),
+    ] {
+      record = admin.put(first_slot, body)
+      expect record.json_at("rebake") == rebake
+      expect record.json_at("correction.reported.rebake") == "false"
+      expect report(north, "r1", [slot(1, "A", 10, 9)]).status() == 200
+    }
+  })
+}
+
+test "a rebake that isn't true or false is pointed out, and nothing is saved" {
+  with_server(() => {
+    admin = log_in("admin")
+    north = controller(admin, "north")
+    _ = report(north, "r1", [slot(1, "A", 10, 9)])
+    before = admin.get("/lots/A/slots").body
+    for value in [`"yes"`, `"true"`, `""`, "1", "0", "null", "[true]"] {
+      sent = report(north, "r2", [slot(1, "A", 1, 1), with_rebake(slot(2, "A", 1, 1), value)])
+      expect sent.status() == 400 and sent.text_at("field") == "slots[1].rebake"
+      corrected = admin.put(first_slot, with_rebake(amendment(1, "A", 10, 8), value))
+      expect corrected.status() == 400 and corrected.text_at("field") == "rebake"
+    }
+
+    expect admin.get("/lots/A/slots").body == before
   })
 }

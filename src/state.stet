@@ -4,7 +4,7 @@ import server/saved_state { Tx }
 import server/store
 import ./access { Controller, Inspector }
 import ./names { Name, fits_in_path, has_visible_ends }
-import ./slots { Correction, Outcome, SlotId, SlotNumber, SlotRecord, Version }
+import ./slots { Amendment, Correction, Outcome, SlotId, SlotNumber, SlotRecord, Version }
 
 // An oven is known from the time that it's first given a key.
 pub data Oven { added_at: Moment }
@@ -237,22 +237,23 @@ pub fn State.correct(
   by: Inspector,
   id: SlotId,
   seen: Version,
-  outcome: Outcome,
+  amendment: Amendment,
   now: Moment,
 ) -> SlotRecord {
   claim succeeds == ((old @slots).row(id)?.version == seen)
-  claim if succeeds { @slots.row(id) == result and result.outcome == outcome }
+  claim if succeeds { @slots.row(id) == result }
   claim @slots.differs_only_at(old @slots, id)
   claim if fails { identical(self, old self) }
   claim if succeeds and (old @slots).row(id) is some(earlier) {
-    result.version == earlier.version + 1
+    result.outcome == amendment.applied_to(earlier.outcome)
+      and result.version == earlier.version + 1
       and result.reported_at == earlier.reported_at
       and result.correction == Correction { by: by.name, at: now, reported: earlier.reported() }
   }
 
   // Every other lot keeps its revision, and so its summary.
   claim every lot: Text {
-    lot == outcome.lot
+    lot == amendment.lot
       or lot == (old @slots).row(id)?.outcome.lot
       or @lots.row(lot) == (old @lots).row(lot)
   }
@@ -265,6 +266,7 @@ pub fn State.correct(
     fail error.conflict("the record is now at version {was.version}", code: "stale_version")
   }
 
+  outcome = amendment.applied_to(was.outcome)
   correction = Correction { by: by.name, at: now, reported: was.reported() }
   record = SlotRecord { ..was, outcome, version: seen + 1, correction }
   @slots.put(id, record)
