@@ -1,5 +1,5 @@
 import server/scenarios { anonymous, day, wait }
-import ./plant { controller, log_in, report, slot, with_server }
+import ./plant { controller, log_in, report, slot, with_rebake, with_server }
 
 with scenarios
 
@@ -19,6 +19,27 @@ test "a lot's yield covers its slots in every run and oven, and no other lot's" 
       )
     expect anonymous().get("/lots/AB").int_at("yield_bp") == 0
     expect anonymous().get("/lots/a").status() == 404
+  })
+}
+
+test "rework that's baked again counts once, in whatever order the ovens report" {
+  with_server(() => {
+    north = controller(log_in("admin"), "north")
+    bakes = [
+      slot(1, "A", 100, 50, 0, 50),
+      with_rebake(slot(2, "A", 50, 40, 0, 10)),
+      with_rebake(slot(3, "A", 10, 10)),
+    ]
+
+    for at in each([0, 1, 2], [0, 2, 1], [1, 0, 2], [1, 2, 0], [2, 0, 1], [2, 1, 0]) {
+      expect report(north, "r1", [bakes[at]]).status() == 201
+      _ = anonymous().get("/lots/A")
+    }
+
+    summary = anonymous().get("/lots/A")
+    expect summary.contains(`"yield_bp":6250,"loaded":160,"good":100,"scrap":0,"rework":60`)
+    expect summary.contains(`"started":100,"rebaked":60,"waiting":0,"unmatched":0`)
+    expect summary.contains(`"first_pass_bp":5000,"final_bp":10000`)
   })
 }
 

@@ -205,13 +205,23 @@ fn Plant.take_step(edit self, step: Step) -> Int {
   }
 }
 
+fn points_json(parts: Int, whole: Int) -> Text {
+  if whole == 0 { "null" } else { "{parts * 10_000 / whole}" }
+}
+
 // The start of the lot's summary as JSON, and its row on the wall.
 fn expected_figures(lot: LotName, records: Map<Place, Record>) -> (Text, Text) {
   own = records.values().map(record => record.counts)
   runs = Set.of(records.keys().map(at => (at.oven, at.run))).size
   (loaded, good) = (own.sum(counts => counts.loaded()), own.sum(counts => Int(counts.good)))
   (scrap, rework) = (own.sum(counts => Int(counts.scrap)), own.sum(counts => Int(counts.rework)))
-  points = if loaded == 0 { "null" } else { "{good * 10_000 / loaded}" }
+  first_bakes = own.filter(counts => counts.rebake == false)
+  started = first_bakes.sum(counts => counts.loaded())
+  rebaked = own.filter(counts => counts.rebake == true).sum(counts => counts.loaded())
+  (waiting, unmatched) = (max(rework - rebaked, 0), max(rebaked - rework, 0))
+  first_pass = points_json(first_bakes.sum(counts => Int(counts.good)), started)
+  final = if unmatched > 0 { "null" } else { points_json(good, started) }
+  points = points_json(good, loaded)
   gauge = if loaded == 0 {
     "nothing loaded"
   } else {
@@ -221,7 +231,9 @@ fn expected_figures(lot: LotName, records: Map<Place, Record>) -> (Text, Text) {
   cells = [loaded, good, scrap, rework, runs].map(count => "<td>{count}</td>").join("")
   (
     "\{\"lot\":\"{lot.name}\",\"yield_bp\":{points},\"loaded\":{loaded},\"good\":{good},"
-      + "\"scrap\":{scrap},\"rework\":{rework},\"runs\":{runs},\"slots\":{own.size},",
+      + "\"scrap\":{scrap},\"rework\":{rework},\"runs\":{runs},\"slots\":{own.size},"
+      + "\"started\":{started},\"rebaked\":{rebaked},\"waiting\":{waiting},"
+      + "\"unmatched\":{unmatched},\"first_pass_bp\":{first_pass},\"final_bp\":{final},",
     "<th>{lot.name}</th><td>{gauge}</td>{cells}</tr>",
   )
 }

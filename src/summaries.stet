@@ -18,6 +18,12 @@ pub data Summary {
   rework: Int,
   runs: Int,
   slots: Int,
+  started: Int,
+  rebaked: Int,
+  waiting: Int,
+  unmatched: Int,
+  first_pass_bp: BasisPoints?,
+  final_bp: BasisPoints?,
   revision: Int,
   computed_at: Moment,
 }
@@ -154,7 +160,7 @@ fn summarize(state: State, lot: Str, revision: Int, now: Moment) -> Summary {
     slots += 1
   }
 
-  Totals { loaded, good, scrap, rework } = totals
+  Totals { loaded, good, scrap, rework, started, .. } = totals
   Summary {
     lot,
     yield_bp: totals.yield_bp(),
@@ -164,6 +170,12 @@ fn summarize(state: State, lot: Str, revision: Int, now: Moment) -> Summary {
     rework,
     runs: runs.size,
     slots,
+    started,
+    rebaked: totals.rebaked(),
+    waiting: totals.waiting(),
+    unmatched: totals.unmatched(),
+    first_pass_bp: totals.first_pass_bp(),
+    final_bp: totals.final_bp(),
     revision,
     computed_at: now,
   }
