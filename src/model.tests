@@ -222,19 +222,22 @@ fn expected_figures(lot: LotName, records: Map<Place, Record>) -> (Text, Text) {
   first_pass = points_json(first_bakes.sum(counts => Int(counts.good)), started)
   final = if unmatched > 0 { "null" } else { points_json(good, started) }
   points = points_json(good, loaded)
-  gauge = if loaded == 0 {
-    "nothing loaded"
+  first_pass_cell = first_pass.replace("null", "nothing started")
+  final_cell = if unmatched > 0 {
+    "<strong class='warning'>{unmatched} unmatched</strong>"
+  } else if started == 0 {
+    "nothing started"
   } else {
-    "<b>{points}</b> <progress max='10000' value='{points}'></progress>"
+    "<b>{final}</b> <progress max='10000' value='{final}'></progress>"
   }
 
-  cells = [loaded, good, scrap, rework, runs].map(count => "<td>{count}</td>").join("")
+  cells = [started, good, scrap, waiting, runs].map(count => "<td>{count}</td>").join("")
   (
     "\{\"lot\":\"{lot.name}\",\"yield_bp\":{points},\"loaded\":{loaded},\"good\":{good},"
       + "\"scrap\":{scrap},\"rework\":{rework},\"runs\":{runs},\"slots\":{own.size},"
       + "\"started\":{started},\"rebaked\":{rebaked},\"waiting\":{waiting},"
       + "\"unmatched\":{unmatched},\"first_pass_bp\":{first_pass},\"final_bp\":{final},",
-    "<th>{lot.name}</th><td>{gauge}</td>{cells}</tr>",
+    "<th>{lot.name}</th><td>{first_pass_cell}</td><td>{final_cell}</td>{cells}</tr>",
   )
 }
 

@@ -8,7 +8,6 @@ import server/verbs { Verbs }
 import ./paging
 import ./state { State, database }
 import ./summaries { Summary }
-import ./yields { BasisPoints }
 
 const style: Html = embed "wall_style.html"
 const script: Literal = embed "wall.js"
@@ -53,7 +52,8 @@ fn show(_: Anyone, request: Request, wanted: paging.Wanted) -> Response {
     <p id="offline" role="alert" hidden>The server can't be reached, so the figures are hidden.</p>
     <main>
       <table>
-        <tr><th>Lot<th>Yield (basis points)<th>Loaded<th>Good<th>Scrap<th>Rework<th>Runs</tr>
+        <caption>Yields are in basis points.</caption>
+        <tr><th>Lot<th>First pass<th>Final<th>Started<th>Good<th>Scrap<th>Rework waiting<th>Runs</tr>
         {rows}
       </table>
       {footer}
@@ -63,13 +63,24 @@ fn show(_: Anyone, request: Request, wanted: paging.Wanted) -> Response {
 }
 
 fn row(summary: Summary) -> Html {
-  counts = [summary.loaded, summary.good, summary.scrap, summary.rework, summary.runs]
+  counts = [summary.started, summary.good, summary.scrap, summary.waiting, summary.runs]
   var cells = List<Html>()
   for count in counts { cells.push("<td>{count.with_commas()}</td>") }
-  "<tr><th>{summary.lot}</th><td>{gauge(summary.yield_bp)}</td>{cells}</tr>"
+  "<tr><th>{summary.lot}</th><td>{first_pass(summary)}</td><td>{final(summary)}</td>{cells}</tr>"
 }
 
-fn gauge(yield_bp: BasisPoints?) -> Html {
-  points = yield_bp else return "nothing loaded"
+const no_yield: Html = "nothing started"
+
+fn first_pass(summary: Summary) -> Html {
+  points = summary.first_pass_bp else return no_yield
+  "{points}"
+}
+
+fn final(summary: Summary) -> Html {
+  if summary.unmatched > 0 {
+    return "<strong class='warning'>{summary.unmatched.with_commas()} unmatched</strong>"
+  }
+
+  points = summary.final_bp else return no_yield
   "<b>{points}</b> <progress max='10000' value='{points}'></progress>"
 }

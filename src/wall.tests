@@ -1,5 +1,5 @@
 import server/scenarios { anonymous }
-import ./plant { controller, correct, log_in, report, slot, with_server }
+import ./plant { controller, correct, log_in, report, slot, with_rebake, with_server }
 
 with scenarios
 
@@ -10,14 +10,41 @@ test "the wall board shows each lot's figures, with its name escaped" {
     _ = report(north, "r1", [slot(1, "<i>A", 3000, 2000, 700, 200), slot(2, "B", 0, 0)])
 
     html = anonymous().get("/").body
-    expect html.contains("<th>&lt;i&gt;A</th><td><b>6666</b>")
+    expect html.contains("Yields are in basis points.")
+    expect html.contains(
+      "<th>Lot<th>First pass<th>Final<th>Started<th>Good<th>Scrap<th>Rework waiting<th>Runs</tr>"
+    )
+    expect html.contains("<th>&lt;i&gt;A</th><td>6666</td><td><b>6666</b>")
     expect html.contains("<td>3,000</td><td>2,000</td><td>700</td><td>200</td><td>1</td>")
-    expect html.contains("<th>B</th><td>nothing loaded</td>")
+    expect html.contains("<th>B</th><td>nothing started</td><td>nothing started</td>")
     expect not html.contains("Older lots")
 
     next = anonymous().get("/lots?limit=1").text_at("next")
     expect anonymous().get("/?limit=1").body.contains("/?from={next}&amp;limit=1")
     expect anonymous().get("/wall.js").header("content-type").starts_with("text/javascript")
+  })
+}
+
+test "the bar goes with the final yield, and unmatched parts take its place" {
+  with_server(() => {
+    north = controller(log_in("admin"), "north")
+    _ = report(north, "r1", [slot(1, "A", 100, 50, 0, 50), slot(2, "B", 10, 0, 0, 5)])
+    rebakes = [slot(1, "A", 40, 30, 10), slot(2, "B", 12, 12), slot(3, "C", 1200, 1200)]
+    _ = report(north, "r2", rebakes.map(line => with_rebake(line)))
+
+    html = anonymous().get("/").body
+    expect html.contains(
+      "<th>A</th><td>5000</td><td><b>8000</b> <progress max='10000' value='8000'></progress></td>"
+        + "<td>100</td><td>80</td><td>10</td><td>10</td><td>2</td>"
+    )
+
+    expect html.contains(
+      "<th>B</th><td>0</td><td><strong class='warning'>7 unmatched</strong></td>"
+    )
+    expect html.contains(
+      "<th>C</th><td>nothing started</td><td><strong class='warning'>1,200 unmatched</strong></td>"
+    )
+    expect html.count("<progress") == 1 and html.contains(".warning \{ color:")
   })
 }
 

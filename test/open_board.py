@@ -32,7 +32,7 @@ def set_yield(points):
 
 
 def screen(tab):
-    """The yields that someone at the wall would see."""
+    """The final yields that someone at the wall would see."""
     yields = [int(each.text) for each in tab.shown() if each.tag == "b"]
     if any(each.attributes.get("role") == "alert" for each in tab.shown()):
         assert yields == [], yields
