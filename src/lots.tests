@@ -1,5 +1,5 @@
 import server/scenarios { anonymous, day, wait }
-import ./plant { controller, log_in, report, slot, with_rebake, with_server }
+import ./plant { controller, log_in, lot_names, report, slot, with_rebake, with_server }
 
 with scenarios
 
@@ -84,5 +84,42 @@ test "the lots come in pages, with the latest to change first" {
     last = board.get("/lots?limit=2&from={first.text_at("next")}")
     expect last.int_at("lots.size") == 1 and last.text_at("lots.0.lot") == "B"
     expect last.json_at("next") == "null"
+  })
+}
+
+test "show=rework pages through just the lots with waiting or unmatched parts" {
+  with_server(() => {
+    (north, board) = (controller(log_in("admin"), "north"), anonymous())
+    expect board.get("/lots?show=rework").body == `{"lots":[],"next":null}`
+    _ = report(north, "r1", [
+      slot(1, "clean", 10, 10),
+      slot(2, "waiting", 10, 9, 0, 1),
+      slot(3, "matched", 10, 8, 0, 2),
+      with_rebake(slot(4, "matched", 2, 2)),
+      with_rebake(slot(5, "unmatched", 1, 1)),
+      slot(6, "uncounted", 10, 5),
+      slot(7, "again", 10, 8, 0, 2),
+      with_rebake(slot(8, "again", 2, 1, 0, 1)),
+    ])
+
+    // These push the others off the first page of all the lots.
+    _ = report(north, "r2", List.filled_by(60, i => slot(i, "later {i}", 10, 9, 1)))
+    expect lot_names(board.get("/lots?show=rework")) == ["again", "unmatched", "waiting"]
+
+    first = board.get("/lots?show=rework&limit=2")
+    expect lot_names(first) == ["again", "unmatched"]
+    last = board.get("/lots?show=rework&limit=1&from={first.text_at("next")}")
+    expect lot_names(last) == ["waiting"] and last.json_at("next") == "null"
+  })
+}
+
+test "any other value of show is pointed out" {
+  with_server(() => {
+    for path in ["/lots", "/"] {
+      for value in ["scrap", "all", "", "Rework", "rework%20", "0", "null", "rework&show=scrap"] {
+        refusal = anonymous().get("{path}?show={value}")
+        expect refusal.status() == 400 and refusal.text_at("field") == "show"
+      }
+    }
   })
 }

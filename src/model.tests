@@ -1,7 +1,9 @@
 // Compares the server with a plain model, written from SPEC.md and NOTES.md, that has no cache and
 // no index.
-import server/scenarios { OpenStream, TestClient, anonymous, kill, power_loss, start }
-import ./plant { amendment, controller, inspector, log_in, slot, with_rebake, with_server }
+import server/scenarios { OpenStream, Reply, TestClient, anonymous, kill, power_loss, start }
+import ./plant {
+  amendment, controller, inspector, log_in, lot_names, slot, with_rebake, with_server,
+}
 
 with scenarios
 
@@ -265,20 +267,33 @@ fn Plant.expect_records(self, lot: LotName, records: Map<Place, Record>) {
   }
 }
 
+// `board` has every lot, and the caller compares its figures with the model's.
+fn expect_rework_lists(board: Reply) {
+  open = List
+    .filled_by(board.int_at("lots.size"), i => "lots.{i}")
+    .filter(at => board.int_at("{at}.waiting") > 0 or board.int_at("{at}.unmatched") > 0)
+  summaries = open.map(at => board.json_at(at)).join(",")
+  expect anonymous().get("/lots?show=rework").body == `{"lots":[` + summaries + `],"next":null}`
+
+  wall_rows = anonymous().get("/?show=rework").body.split_text("<tr>").map(row => copy row)
+  expect wall_rows.size == open.size + 2
+  for i, at in open {
+    expect wall_rows[i + 2].starts_with("<th>" + board.text_at("{at}.lot") + "</th>")
+  }
+}
+
 // Compares everything that the server shows. `changes` is the model's before the latest step.
 fn Plant.expect_same(edit self, changes: Int) {
   expect @events.read_for(50ms).is_empty() == (@model.changes == changes)
 
   board = anonymous().get("/lots")
-  order = List.filled_by(board.int_at("lots.size"), i => {
-    LotName.from_name(board.text_at("lots.{i}.lot")) else panic("an unknown lot")
-  })
-
+  order = lot_names(board).map(name => LotName.from_name(name) else panic("an unknown lot"))
   expect order.map(lot => -@model.changed_by[lot]).is_sorted()
 
   // The first two pieces are the top of the page, and the table's heading.
   wall_rows = anonymous().get("/").body.split_text("<tr>").map(row => copy row)
   expect wall_rows.size == order.size + 2
+  expect_rework_lists(board)
 
   for lot in LotName.all {
     records = @model.records.filter((_, record) => record.counts.lot == lot)

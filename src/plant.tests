@@ -84,3 +84,8 @@ pub fn amendment(
 pub fn correct(by: TestClient, path: Str, version: Int, lot: Str, loaded: Int, good: Int) -> Reply {
   by.put(path, amendment(version, lot, loaded, good, loaded - good))
 }
+
+// The names of the lots in a reply from /lots.
+pub fn lot_names(page: Reply) -> List<Text> {
+  List.filled_by(page.int_at("lots.size"), i => page.text_at("lots.{i}.lot"))
+}

@@ -9,10 +9,16 @@ import ./slots { Amendment, Correction, Outcome, SlotId, SlotNumber, SlotRecord,
 // An oven is known from the time that it's first given a key.
 pub data Oven { added_at: Moment }
 
-pub data SlotIndexes { lot: store.Index<Text> }
+// Both are by lot. The store keeps each lot's total of their amounts, which are the parts sent to
+// rework in `lot`, and the parts loaded in `rebakes`.
+pub data SlotIndexes { lot: store.Index<Text>, rebakes: store.Index<Text> }
 
 pub SlotIndexes is store.Indexes<SlotId, SlotRecord> {
-  fn add_keys(edit self, _id: SlotId, record: SlotRecord) { @lot.add(record.outcome.lot) }
+  fn add_keys(edit self, _id: SlotId, record: SlotRecord) {
+    outcome = record.outcome
+    @lot.add_amount(outcome.lot, outcome.rework)
+    if outcome.rebake { @rebakes.add_amount(outcome.lot, outcome.loaded) }
+  }
 }
 
 // `revision` is the State's when one of the lot's records last changed. It's never used again for
@@ -184,6 +190,12 @@ fn State.has_records(self, lot: Str) -> Bool {
   }
 
   @slots.count_by(it => it.lot, lot) > 0
+}
+
+// Whether the lot has parts that are waiting or unmatched. It reads no records, so a list can pass
+// over other lots without working out their summaries.
+pub fn State.has_open_rework(self, lot: Str) -> Bool {
+  @slots.sum_by(it => it.lot, lot) != @slots.sum_by(it => it.rebakes, lot)
 }
 
 fn State.is_revised_since(self, revision: Int, lot: Str) -> Bool {

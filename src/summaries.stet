@@ -33,6 +33,19 @@ pub Summary is Json { writes_null = true }
 pub data Board { lots: List<Summary>, next: Text? }
 pub Board is Json { writes_null = true }
 
+pub type Show = | rework
+
+// Which lots to list. With no `show`, it's all of them.
+pub data Filter { show: Show? }
+pub Filter is http.Query { null_is_none = false }
+
+fn Filter.admits(self, state: State, lot: Str) -> Bool {
+  match @show {
+    none => true
+    some(:rework) => state.has_open_rework(lot)
+  }
+}
+
 // The summary has this state's revision of its lot, and the figures of the lot's records there.
 pub spec fn Summary.is_of(self, state: State) -> Bool {
   state.lots.row(@lot)?.revision == @revision and @adds_up(state.records_of(@lot))
@@ -56,15 +69,27 @@ spec fn share_history(a: State, b: State) -> Bool {
 }
 
 // One page of the lots, with the latest to change first. It's all from one `state`, so a record
-// that a correction moves is never shown in two lots.
-pub fn board(request: http.Request, state: Frozen<State>, wanted: paging.Wanted) -> Board {
+// that a correction moves is never shown in two lots, and the filter agrees with the figures.
+pub fn board(
+  request: http.Request,
+  state: Frozen<State>,
+  filter: Filter,
+  wanted: paging.Wanted,
+) -> Board {
   claim before current(_, asked_of, _) { identical(asked_of, state) }
   claim if succeeds {
     every summary in result.lots { is_current(summary, state) and is_unaltered(summary) }
   }
 
-  page =
-    state.lots.all_by(it => it.revision).reversed().page(wanted.from, wanted.limit, (lot, _) => lot)
+  // A filter may pass over every lot that there is, so other requests get their turns meanwhile.
+  page = request.compute(() => {
+    state.lots
+      .all_by(it => it.revision)
+      .reversed().page<Text>(wanted.from, wanted.limit, (lot, _) => {
+        if filter.admits(state, lot) { lot } else { none }
+      })
+  })
+
   lots = page.items.map(lot => current(request, state, lot) else panic("the lot is in this state"))
   Board { lots, next: page.next }
 }

@@ -7,7 +7,7 @@ import server/updates
 import server/verbs { Verbs }
 import ./paging
 import ./state { State, database }
-import ./summaries { Summary }
+import ./summaries { Filter, Summary }
 
 const style: Html = embed "wall_style.html"
 const script: Literal = embed "wall.js"
@@ -23,17 +23,18 @@ fn watch(_: Anyone, edit out: http.Stream, request: Request) {
   updates.notify_on_change(request, "", edit out, () => some(database.state().revision))
 }
 
-fn show(_: Anyone, request: Request, wanted: paging.Wanted) -> Response {
+fn show(_: Anyone, request: Request, filter: Filter, wanted: paging.Wanted) -> Response {
   claim before row(summary) {
     last saved_state.Database<State>.state returned state
       and summaries.is_current(summary, state)
       and summaries.is_unaltered(summary)
   }
 
-  board = summaries.board(request, database.state(), wanted)
+  board = summaries.board(request, database.state(), filter, wanted)
   rows = board.lots.map(summary => row(summary))
+  title = if filter.show is some(:rework) { "Lots with rework" } else { "Lot yields" }
   footer: Html = if board.next is some(next) {
-    "<p><a href='/?from={next}&amp;limit={wanted.limit}'>Older lots</a></p>"
+    older_lots(filter, next, wanted.limit)
   } else if rows.is_empty() {
     "<p>There are no lots to show.</p>"
   } else {
@@ -45,10 +46,10 @@ fn show(_: Anyone, request: Request, wanted: paging.Wanted) -> Response {
     <html lang="en">
     <meta charset="utf-8">
     <meta name="viewport" content="width=device-width, initial-scale=1">
-    <title>Lot yields</title>
+    <title>{title}</title>
     {style}
     <script src="/wall.js" defer></script>
-    <h1>Lot yields</h1>
+    <h1>{title}</h1>
     <p id="offline" role="alert" hidden>The server can't be reached, so the figures are hidden.</p>
     <main>
       <table>
@@ -60,6 +61,14 @@ fn show(_: Anyone, request: Request, wanted: paging.Wanted) -> Response {
     </main>
     </html>
     """)
+}
+
+fn older_lots(filter: Filter, from: Str, limit: Int) -> Html {
+  match filter.show {
+    none => "<p><a href='/?from={from}&amp;limit={limit}'>Older lots</a></p>"
+    some(:rework) =>
+      "<p><a href='/?from={from}&amp;limit={limit}&amp;show=rework'>Older lots</a></p>"
+  }
 }
 
 fn row(summary: Summary) -> Html {

@@ -48,6 +48,25 @@ test "the bar goes with the final yield, and unmatched parts take its place" {
   })
 }
 
+test "the wall of rework says so, and its link to older lots stays on rework" {
+  with_server(() => {
+    north = controller(log_in("admin"), "north")
+    _ = report(north, "r1", [
+      slot(1, "A", 9, 8, 0, 1),
+      slot(2, "B", 9, 9),
+      slot(3, "C", 9, 8, 0, 1),
+    ])
+    expect anonymous().get("/").body.contains("<h1>Lot yields</h1>")
+
+    first = anonymous().get("/?show=rework&limit=1").body
+    expect first.contains("<h1>Lots with rework</h1>") and first.contains("<th>C</th>")
+    link = first.cut_text("<a href='").1?.cut('\'').0 else panic("there's no link")
+    older = anonymous().get(link.replace("&amp;", "&")).body
+    expect older.contains("<h1>Lots with rework</h1>") and older.contains("<th>A</th>")
+    expect not older.contains("<th>B</th>") and not older.contains("Older lots")
+  })
+}
+
 test "an open board is told of each report and correction, and not of a retry" {
   with_server(() => {
     admin = log_in("admin")

@@ -149,6 +149,20 @@ def a_board_stays_on_its_own_page():
     assert tab.hear() == "changed" and screen(tab) == [101]
 
 
+def a_board_of_rework_gains_and_loses_lots():
+    def report(slot, **counts):
+        call("POST", SLOTS, {"slots": [{"slot": slot, **outcome("C", 0), **counts}]}, key, 201)
+
+    tab = Tab("/?show=rework")
+    assert tab.hear() == "changed" and screen(tab) == []
+    report(3, good=9_000, rework=1_000)
+    assert tab.hear() == "changed" and screen(tab) == [9_000]
+    report(4, loaded=600, good=600, rebake=True)
+    assert tab.hear() == "changed" and screen(tab) == [9_600]
+    report(5, loaded=400, good=400, rebake=True)
+    assert tab.hear() == "changed" and screen(tab) == []
+
+
 server = start()
 try:
     admin = call("POST", "/login", {"name": "admin", "password": PASSWORD})["token"]
@@ -165,6 +179,7 @@ try:
         a_board_hides_its_figures_while_the_server_is_down,
         a_board_past_the_limit_on_streams_reads_every_two_seconds,
         a_board_stays_on_its_own_page,
+        a_board_of_rework_gains_and_loses_lots,
     ]:
         print(case.__name__)
         restart()  # This ends the streams of the case before.
