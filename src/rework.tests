@@ -1,0 +1,203 @@
+// The cases of the ticket "Follow rework back through the ovens". Each goes on from the one before,
+// and the first starts on data that was saved before there were rebakes.
+import server/rules
+import server/saved_state { Tx }
+import server/scenarios { TestClient, anonymous, kill, start }
+import server/store
+import ./main
+import ./plant { amendment, controller, inspector, log_in, lot_names, report, slot, with_rebake }
+import ./slots { SlotId }
+import ./state { Lot, LotIndexes, Oven }
+
+with scenarios
+
+data OldOutcome { lot: Text, loaded: Int, good: Int, scrap: Int, rework: Int }
+data OldCorrection { by: Text, at: Moment, reported: OldOutcome }
+
+data OldRecord {
+  outcome: OldOutcome,
+  reported_at: Moment,
+  version: Int = 1,
+  correction: OldCorrection? = none,
+}
+
+type OldState {
+  ovens: store.Table<Text, Oven> = store.Table(),
+  slots: store.Table<SlotId, OldRecord> = store.Table(),
+  lots: store.Table<Text, Lot, store.InMemory, LotIndexes> = store.Table(),
+  revision: Int = 0,
+}
+
+OldState is store.Tables
+
+OldState is saved_state.Stored {
+  keeps_members = true
+  fn rules(_before: OldState, _after: OldState, edit _tx: Tx) {}
+}
+
+fn save_old_data() {
+  database = saved_state.Database<OldState>.new()
+  with saved_state.Store = database.open() {
+    database.change(rules.no_caller(), (state, tx) => {
+      reported = OldOutcome { lot: "L-7", loaded: 30, good: 28, scrap: 1, rework: 1 }
+      state.slots.put(("north", "r1", 1), OldRecord {
+        outcome: OldOutcome { ..reported, good: 20, scrap: 9 },
+        reported_at: tx.now,
+        version: 2,
+        correction: OldCorrection { by: "ann", at: tx.now, reported },
+      })
+
+      outcome = OldOutcome { lot: "L-7", loaded: 10, good: 10, scrap: 0, rework: 0 }
+      state.slots.put(("north", "r2", 1), OldRecord { outcome, reported_at: tx.now })
+      state.ovens.put("north", Oven { added_at: tx.now })
+      state.lots.put("L-7", Lot { revision: 3 })
+      state.revision = 3
+    })
+  }
+}
+
+// With OLD set, the start saves the old data first.
+fn old_main() -> u8 {
+  if Env.get("OLD") == "1" {
+    save_old_data() catch _ { return 1 }
+  }
+
+  main.main()
+}
+
+test "rework is followed back through the ovens, starting from older data" {
+  scenarios.run(
+    old_main,
+    settings: ["ADMIN_NAME=admin", "ADMIN_PASSWORD=admin password", "OLD=1"],
+    () => {
+      admin = log_in("admin")
+      (north, ann) = (controller(admin, "north"), inspector(admin, "ann"))
+      old_records_are_not_rebakes(north, ann)
+      a_rebake_counts_once(north)
+      an_inspector_marks_a_rebake(north, ann)
+      a_correction_keeps_the_mark(ann)
+      a_rebake_arrives_first(north)
+      a_correction_leaves_parts_unmatched(ann)
+      a_rebake_moves_to_another_lot(ann)
+      bad_values_are_refused(north, ann)
+    },
+  )
+}
+
+// `figures` is like "started=40 final_bp=null".
+fn expect_lot(lot: Str, figures: Str) {
+  summary = anonymous().get("/lots/{lot}")
+  names = figures.words().map(figure => copy figure.cut('=').0)
+  expect names.map(name => "{name}={summary.json_at(name)}").join(" ") == figures
+}
+
+fn with_rework() -> List<Text> { lot_names(anonymous().get("/lots?show=rework")) }
+
+fn first_slot(run: Str) -> Text { "/ovens/north/runs/{run}/slots/1" }
+
+fn old_records_are_not_rebakes(north: TestClient, ann: TestClient) {
+  expect_lot(
+    "L-7",
+    "yield_bp=7500 started=40 rebaked=0 waiting=1 unmatched=0 first_pass_bp=7500 final_bp=7500",
+  )
+  records = ann.get("/lots/L-7/slots")
+  for at in ["slots.0", "slots.1", "slots.0.correction.reported"] {
+    expect records.json_at("{at}.rebake") == "false"
+  }
+
+  retry = report(north, "r2", [with_rebake(slot(1, "L-7", 10, 10), "false")])
+  expect retry.status() == 200 and retry.int_at("repeated") == 1
+  refusal = report(north, "r2", [with_rebake(slot(1, "L-7", 10, 10))])
+  expect refusal.status() == 409 and refusal.text_at("error") == "already_reported"
+}
+
+fn a_rebake_counts_once(north: TestClient) {
+  _ = report(north, "b1", [slot(1, "M-1", 100, 80, 0, 20), slot(2, "M-2", 30, 30)])
+  _ = report(north, "b2", [with_rebake(slot(1, "M-1", 15, 10, 2, 3))])
+  expect_lot("M-1", "loaded=115 rework=23 yield_bp=7826 started=100 rebaked=15 waiting=8")
+  expect_lot("M-1", "first_pass_bp=8000 final_bp=9000")
+  expect anonymous()
+    .get("/").body
+    .contains(
+      "<th>M-1</th><td>8000</td><td><b>9000</b> <progress max='10000' value='9000'></progress></td>"
+        + "<td>100</td><td>90</td><td>2</td><td>8</td><td>2</td></tr>"
+    )
+
+  first = anonymous().get("/lots?show=rework&limit=1")
+  second = anonymous().get("/lots?show=rework&limit=1&from={first.text_at("next")}")
+  expect lot_names(first) == ["M-1"] and lot_names(second) == ["L-7"]
+  expect second.json_at("next") == "null"
+}
+
+fn an_inspector_marks_a_rebake(north: TestClient, ann: TestClient) {
+  _ = report(north, "b3", [slot(1, "M-1", 8, 7, 1)])
+  expect_lot("M-1", "started=108 waiting=8 first_pass_bp=8055 final_bp=8981")
+
+  events = anonymous().stream("/events")
+  expect events.next(100ms).header("event") == "changed"
+  expect anonymous().get("/?show=rework").body.contains("<th>M-1</th>")
+  _ = ann.put(first_slot("b3"), with_rebake(amendment(1, "M-1", 8, 7, 1)))
+  expect_lot("M-1", "started=100 rebaked=23 waiting=0 first_pass_bp=8000 final_bp=9700")
+  expect events.next(100ms).header("event") == "changed"
+  wall = anonymous().get("/?show=rework").body
+  expect wall.count("<tr>") == 2 and wall.contains("<th>L-7</th>")
+  events.close()
+
+  before = anonymous().get("/lots").body
+  expect report(north, "b3", [slot(1, "M-1", 8, 7, 1)]).status() == 200
+  expect anonymous().get("/lots").body == before
+}
+
+fn a_correction_keeps_the_mark(ann: TestClient) {
+  record = ann.put(first_slot("b3"), amendment(2, "M-1", 8, 6, 2))
+  expect record.int_at("version") == 3 and record.json_at("rebake") == "true"
+  expect record.json_at("correction.reported.rebake") == "false"
+  expect_lot("M-1", "final_bp=9600")
+}
+
+fn a_rebake_arrives_first(north: TestClient) {
+  expect report(north, "b5", [with_rebake(slot(1, "M-3", 12, 12))]).status() == 201
+  expect_lot("M-3", "started=0 unmatched=12 first_pass_bp=null final_bp=null")
+  expect with_rework() == ["M-3", "L-7"]
+  _ = report(north, "b4", [slot(1, "M-3", 70, 58, 0, 12)])
+  expect_lot("M-3", "waiting=0 unmatched=0 first_pass_bp=8285 final_bp=10000")
+  expect with_rework() == ["L-7"]
+}
+
+fn a_correction_leaves_parts_unmatched(ann: TestClient) {
+  expect ann.put(first_slot("b4"), amendment(1, "M-3", 70, 65, 0, 5)).status() == 200
+  expect_lot(
+    "M-3",
+    "good=77 started=70 waiting=0 unmatched=7 yield_bp=9390 first_pass_bp=9285 final_bp=null",
+  )
+  expect anonymous()
+    .get("/").body
+    .contains("<th>M-3</th><td>9285</td><td><strong class='warning'>7 unmatched<")
+}
+
+fn a_rebake_moves_to_another_lot(ann: TestClient) {
+  _ = ann.put(first_slot("b5"), amendment(1, "M-2", 12, 12))
+  for restarts in [false, true] {
+    if restarts {
+      kill()
+      start(["OLD=0"])
+    }
+
+    expect_lot("M-3", "waiting=5 first_pass_bp=9285 final_bp=9285")
+    expect_lot("M-2", "started=30 unmatched=12 first_pass_bp=10000 final_bp=null")
+    expect with_rework() == ["M-2", "M-3", "L-7"]
+  }
+}
+
+fn bad_values_are_refused(north: TestClient, ann: TestClient) {
+  slots = [with_rebake(slot(1, "M-3", 5, 5)), with_rebake(slot(2, "M-4", 9, 9), `"yes"`)]
+  for (refusal, field) in [
+    (report(north, "b6", slots), "slots[1].rebake"),
+    (ann.put(first_slot("b4"), with_rebake(amendment(2, "M-3", 70, 65, 0, 5), "1")), "rebake"),
+    (anonymous().get("/lots?show=scrap"), "show"),
+  ] {
+    expect refusal.status() == 400 and refusal.text_at("field") == field
+  }
+
+  expect_lot("M-3", "waiting=5")
+}
