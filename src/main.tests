@@ -63,6 +63,44 @@ test "a record that's moving between lots is on the board exactly once" {
   })
 }
 
+// A's rework is matched by a rebake that an inspector moves to B, while B's own rework is reported.
+test "whatever the order, the list of rework has just the lots that its figures call for" {
+  with_server(() => {
+    admin = log_in("admin")
+    north = controller(admin, "north")
+    _ = report(north, "r1", [with_rebake(slot(1, "A", 5, 5)), slot(2, "A", 10, 5, 0, 5)])
+    expect open_rework() == ""
+    simulate(only: [], () => {
+      _ = tasks.all(
+        () => {
+          expect correct(admin, first_slot, 1, "B", 5, 5).status() == 200
+          expect open_rework() is "A:5/0 B:0/5" | "A:5/0"
+        },
+        () => {
+          expect report(north, "r2", [slot(1, "B", 10, 5, 0, 5)]).status() == 201
+          expect open_rework() is "B:5/0" | "A:5/0"
+        },
+        () => for _ in 0..3 {
+          expect open_rework() is "" | "A:5/0 B:0/5" | "B:5/0" | "A:5/0"
+        },
+      )
+    })
+
+    expect open_rework() == "A:5/0"
+  })
+}
+
+// Each listed lot, by name, with its waiting and unmatched parts.
+fn open_rework() -> Text {
+  page = anonymous().get("/lots?show=rework")
+  lots = List.filled_by(page.int_at("lots.size"), i => {
+    at = "lots.{i}"
+    "{page.text_at("{at}.lot")}:{page.int_at("{at}.waiting")}/{page.int_at("{at}.unmatched")}"
+  })
+
+  lots.sorted().join(" ")
+}
+
 test "whatever fails, an acknowledged change is kept, and a retry isn't counted twice" {
   with_server(() => {
     admin = log_in("admin")
