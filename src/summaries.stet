@@ -58,8 +58,40 @@ spec fn Summary.adds_up(self, records: SpecMap<SlotId, SlotRecord>) -> Bool {
     and @rework == total(records, outcome => outcome.rework)
     and @slots == records.size()
     and @runs == runs_of(records).size()
-    and (@yield_bp is none) == (@loaded == 0)
-    and if @yield_bp is some(points) and @loaded != 0 { points == @good * 10_000 / @loaded }
+    and is_yield(@yield_bp, @good, @loaded)
+    and @started == total(records, outcome => started_in(outcome))
+    and @rebaked == total(records, outcome => rebaked_in(outcome))
+    and @waiting == max(@rework - @rebaked, 0)
+    and @unmatched == max(@rebaked - @rework, 0)
+    and is_yield(@first_pass_bp, total(records, outcome => first_pass_in(outcome)), @started)
+    and if @unmatched > 0 { @final_bp is none } else { is_yield(@final_bp, @good, @started) }
+}
+
+spec fn is_yield(shown: BasisPoints?, good: Int, whole: Int) -> Bool {
+  if whole == 0 { shown is none } else { shown is some(points) and points == good * 10_000 / whole }
+}
+
+spec fn started_in(outcome: Outcome) -> Int {
+  if outcome.rebake { 0 } else { outcome.loaded }
+}
+
+spec fn rebaked_in(outcome: Outcome) -> Int {
+  if outcome.rebake { outcome.loaded } else { 0 }
+}
+
+spec fn first_pass_in(outcome: Outcome) -> Int {
+  if outcome.rebake { 0 } else { outcome.good }
+}
+
+// However often a part is baked, it can't make its lot look larger, or better than perfect, and
+// baking it again can't make the lot look worse.
+spec fn Summary.counts_parts_once(self) -> Bool {
+  (@unmatched > 0 or @good + @scrap + @waiting <= @started)
+    and if @final_bp is some(final) {
+      @first_pass_bp is some(first_pass)
+        and first_pass <= final <= 10_000
+        and if final == 10_000 { @scrap == 0 and @waiting == 0 }
+    }
 }
 
 // The server was in both states, at some time. Either may be first, since a slow request can get a
@@ -133,6 +165,8 @@ pub fn current(request: http.Request, state: Frozen<State>, lot: Str) -> Summary
       result.lot == lot and result.revision == revision and result.adds_up(state.records_of(lot))
     }
 
+    claim if succeeds { result.counts_parts_once() }
+
     now = Clock.now()
     request.compute(() => summarize(state, lot, revision, now))
   })
@@ -150,6 +184,7 @@ pub fn current(request: http.Request, state: Frozen<State>, lot: Str) -> Summary
 fn summarize(state: State, lot: Str, revision: Int, now: Moment) -> Summary {
   claim result.lot == lot and result.revision == revision
   claim result.adds_up(state.records_of(lot))
+  claim result.counts_parts_once()
 
   // The records in those totals are all of the lot's, and no others.
   claim every id: SlotId { state.records_of(lot).get(id) == state.record_in(lot, id) }
@@ -167,6 +202,12 @@ fn summarize(state: State, lot: Str, revision: Int, now: Moment) -> Summary {
       == total(state.records_of(lot), outcome => outcome.scrap)
     invariant totals.rework + total(left, outcome => outcome.rework)
       == total(state.records_of(lot), outcome => outcome.rework)
+    invariant totals.started + total(left, outcome => started_in(outcome))
+      == total(state.records_of(lot), outcome => started_in(outcome))
+    invariant totals.loaded - totals.started + total(left, outcome => rebaked_in(outcome))
+      == total(state.records_of(lot), outcome => rebaked_in(outcome))
+    invariant totals.first_pass_good + total(left, outcome => first_pass_in(outcome))
+      == total(state.records_of(lot), outcome => first_pass_in(outcome))
     invariant slots + left.size() == state.records_of(lot).size()
     invariant every id: SlotId {
       if state.records_of(lot).has(id) and not left.has(id) { runs.has((id.0, id.1)) }
@@ -178,6 +219,9 @@ fn summarize(state: State, lot: Str, revision: Int, now: Moment) -> Summary {
     proof taking_one(left, row.key(), outcome => outcome.good)
     proof taking_one(left, row.key(), outcome => outcome.scrap)
     proof taking_one(left, row.key(), outcome => outcome.rework)
+    proof taking_one(left, row.key(), outcome => started_in(outcome))
+    proof taking_one(left, row.key(), outcome => rebaked_in(outcome))
+    proof taking_one(left, row.key(), outcome => first_pass_in(outcome))
     spec left = left.without(row.key())
     totals = totals.plus(row.value().outcome)
     (oven, run, _) = row.key()
@@ -185,6 +229,12 @@ fn summarize(state: State, lot: Str, revision: Int, now: Moment) -> Summary {
     slots += 1
   }
 
+  prove left.size() == 0
+  prove totals.started == total(state.records_of(lot), outcome => started_in(outcome))
+  prove totals.first_pass_good == total(state.records_of(lot), outcome => first_pass_in(outcome))
+  prove totals.loaded - totals.started
+    == total(state.records_of(lot), outcome => rebaked_in(outcome))
+  prove runs.size == runs_of(state.records_of(lot)).size()
   Totals { loaded, good, scrap, rework, started, .. } = totals
   Summary {
     lot,

@@ -49,16 +49,28 @@ pub fn Totals.yield_bp(self) -> BasisPoints? {
 }
 
 // Returns none if nothing was started.
-pub fn Totals.first_pass_bp(self) -> BasisPoints? { share(@first_pass_good, @started) }
+pub fn Totals.first_pass_bp(self) -> BasisPoints? {
+  claim never panics
+
+  share(@first_pass_good, @started)
+}
 
 // Returns none if nothing was started, or if the records don't add up.
 pub fn Totals.final_bp(self) -> BasisPoints? {
+  claim never panics
+  claim if result is some(final) { @first_pass_bp() is some(first_pass) and first_pass <= final }
+
   if @unmatched() > 0 { return none }
   share(@good, @started)
 }
 
 fn share(parts: Int, whole: Int) -> BasisPoints? {
   require 0 <= parts <= whole
+  claim if whole == 0 {
+    result is none
+  } else {
+    result is some(points) and points == parts * 10_000 / whole
+  }
 
   if whole == 0 { return none }
   10_000.mul_div(parts, whole, :floor) else never

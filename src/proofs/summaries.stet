@@ -30,6 +30,9 @@ proof fn carries_over(summary: Summary, source: State, state: State) {
   same_totals(was, now, outcome => outcome.good)
   same_totals(was, now, outcome => outcome.scrap)
   same_totals(was, now, outcome => outcome.rework)
+  same_totals(was, now, outcome => started_in(outcome))
+  same_totals(was, now, outcome => rebaked_in(outcome))
+  same_totals(was, now, outcome => first_pass_in(outcome))
   prove was.size() == now.size()
   same_runs(was, now)
 }
