@@ -96,6 +96,7 @@ fn save_slots(
 
   var added = 0
   for item in items {
+    // Each report that returns true has added one record, and the others have added none.
     invariant added == state.slots.size() - old state.slots.size()
 
     if state.report(by, run, item.slot, item.outcome.value, now) { added += 1 }
