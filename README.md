@@ -33,6 +33,42 @@ Open http://127.0.0.1:8080/, and watch it as you give an oven a key, report a ru
       '{"version": 1, "lot": "L-7", "loaded": 30, "good": 20, "scrap": 9, "rework": 1}'
     curl $url/lots/L-7    # {"lot":"L-7","yield_bp":6666,"loaded":30,"good":20,…}
 
+### Following rework
+
+A slot with `"rebake": true` holds its lot's rework, being baked again. A slot can't mix new and rebaked
+parts, so load them in separate slots. Here 50 of 100 parts are good at once, and the rest after a rebake:
+
+    curl $url/ovens/north/runs/b1/slots --oauth2-bearer $key --json \
+      '{"slots": [{"slot": 1, "lot": "M-1", "loaded": 100, "good": 50, "scrap": 0, "rework": 50}]}'
+    curl "$url/lots?show=rework"    # M-1 has "waiting":50 and "final_bp":5000
+
+    curl $url/ovens/north/runs/b2/slots --oauth2-bearer $key --json \
+      '{"slots": [{"slot": 1, "lot": "M-1", "loaded": 50, "good": 50, "scrap": 0, "rework": 0, "rebake": true}]}'
+    curl $url/lots/M-1              # "started":100, "waiting":0, "first_pass_bp":5000, "final_bp":10000
+    curl "$url/lots?show=rework"    # M-1 has left the list
+
+| A summary's | Is |
+|-|-|
+| `loaded`, `good`, `scrap`, `rework` | The sums over all the lot's records, rebakes included |
+| `yield_bp` | `good` over `loaded`, so 6666 for M-1 |
+| `started` | The parts loaded in records that aren't rebakes |
+| `rebaked` | The parts loaded in rebakes |
+| `waiting` | `rework` minus `rebaked`, or 0 if that's negative |
+| `unmatched` | `rebaked` minus `rework`, or 0 if that's negative. A report is late, or a record is wrong |
+| `first_pass_bp` | The good parts of records that aren't rebakes, over `started`. Null if `started` is 0 |
+| `final_bp` | `good` over `started`. Null if `started` is 0, or while `unmatched` is above 0 |
+
+Open http://127.0.0.1:8080/?show=rework for a wall of just the lots with waiting or unmatched parts.
+
+- **Old rework shows as waiting until an inspector marks its rebakes,** by correcting each of those
+  records with `"rebake": true`. A correction may also clear the mark, and keeps it if it leaves `rebake` out.
+- **Rework that's thrown away is corrected to scrap,** in the record that sent it to rework. Until then
+  it shows as waiting.
+- Once a rebake has been saved, a release from before there were rebakes won't start on the data.
+
+With 400,000 records in 1,000 lots, a page of rework took under 0.01 s to find two lots, and 0.1 s to
+show 500 that weren't cached. It looks at each lot that it passes over, so with 400,000 lots it took 0.2 s.
+
 ### Replacing an admin
 
 1. Restart with a new `ADMIN_PASSWORD`, and an `ADMIN_NAME` that no admin or inspector has ever had.
@@ -57,6 +93,7 @@ counts is taken as a retry, and is never counted.
 |-|-|-|
 | Anyone | `GET /` | The wall board, with the latest lots to change first |
 | | `GET /lots`, `GET /lots/:lot` | The same summaries as JSON |
+| | `GET /?show=rework`, `GET /lots?show=rework` | Only the lots with waiting or unmatched parts. `limit` counts just those |
 | | `GET /events` | A server-sent event named `changed`, at once and whenever there's news |
 | | `GET /healthz` | Whether the server is ready |
 | | `POST /login` | Takes `name` and `password`, and returns a bearer `token` |
@@ -78,6 +115,10 @@ gets 400, with a `field` that says where it is, such as `slots[2].lot` for a rep
 - When a summary is worked out, its loaded, good, scrap and rework are the sums over that lot's
   records, and no others, and its slots and runs count them. Its yield is good ÷ loaded in basis
   points, rounded down. A yield never exceeds 10000, and is 10000 only if every part is good.
+- Its started, rebaked, waiting, unmatched, first-pass yield and final yield are as the table above says,
+  so they depend only on the lot's records, and not on their order.
+- While nothing is unmatched, its good, scrap and waiting together never exceed started. Its final yield
+  is never below its first-pass yield or above 10000, and is 10000 only with no scrap and nothing waiting.
 - A lot and a revision stand for one set of records for good, whatever routes run, even if the lot
   leaves the board and comes back. A lot is in the table of lots exactly while it has records.
 - The cache is asked for a summary by the lot's current revision, and is only given that revision's
@@ -87,7 +128,8 @@ gets 400, with a `field` that says where it is, such as `slots[2].lot` for a rep
 - A new slot is saved as it was sent, at version 1. Reporting a slot that already has a record changes
   nothing. When a report is saved, each of its slots is on record, and the receipt counts the new ones.
 - An inspector's valid correction is accepted exactly when it names the record's current version. It
-  replaces that one record, adds 1 to the version, and keeps the time of the report.
+  replaces that one record, adds 1 to the version, and keeps the time of the report. It keeps the
+  record's `rebake` unless it gives one.
 - No route removes a record, loses the counts that the controller reported, or changes a record
   without raising its version. Only someone with an account changes one, and it then has their name
   and the time of the change.
@@ -119,6 +161,9 @@ gets 400, with a `field` that says where it is, such as `slots[2].lot` for a rep
   a summary is kept until its lot changes. src/model.tests sends reports, retries, corrections and
   restarts, and after each compares the summaries, wall page, records and events with a plain model.
 - That a read after a commit never gets an earlier summary, from end to end, by racing reads with writes.
+- That `show=rework` lists just the lots with waiting or unmatched parts, and never includes or omits one
+  for its earlier figures. That's compared with the model, raced, and run on a year's records.
+- That records from before there were rebakes are read as not being rebakes.
 - That acknowledged changes survive crashes, power cuts and a full disk.
 - Who may use each route, and paging.
 - That an admin can remove just those added before them, through restarts and on older data, and that a
@@ -126,7 +171,7 @@ gets 400, with a `field` that says where it is, such as `slots[2].lot` for a rep
 - That every new lot can be asked for by its name, and that names in older data go on working.
 - That a refusal points out the name at fault, and that a refused request saves nothing.
 - That passwords, keys and tokens aren't logged or saved, and that no reply tells a visitor or another
-  oven who corrected a record, or how a lot's totals are split among its slots.
+  oven who corrected a record, or more of how a lot's totals are split among its slots than its summary says.
 - That an open board follows each change, never goes back, reconnects, and hides its figures when it
   can't read them. test/open_board.py runs src/wall.js against the built server, with a small
   interpreter and a fake tab of this project's own.
