@@ -1,7 +1,10 @@
 # Notes
 
 ## Open questions
-None.
+- **Should an inspector be able to correct several slots over a colleague's correction?** That request
+  has no `version`, so as the ticket words it, it could undo a correction that its sender never saw,
+  against rule 6. So it gets 409 if it would change a `lot` or `rebake` that someone else's correction
+  set, and that slot has to be corrected singly. If that's too slow, the request could take versions.
 
 ## Rules that must always hold
 1. In every slot record, good, scrap and rework together never exceed the number loaded.
@@ -22,6 +25,8 @@ None.
 11. A final yield is never below the first-pass yield, or above 10000.
 12. A lot's figures depend only on its current records, and never on the order they came in. No report
     or correction is refused for leaving parts unmatched.
+13. A correction of several slots is saved whole or not at all, and no list ever shows it half done.
+14. A correction of several slots changes no count, and no record that it doesn't list.
 
 ## Other rules
 - The board and the lots' summaries are open to anyone who can reach the server.
@@ -57,6 +62,17 @@ None.
   can't list a slot twice.
 - A correction may move a record to another lot. A lot with no records left is off the board.
 - A correction that repeats a record's counts still gives it a new version, and its lot a new summary.
+- A correction of several slots gets 409 `already_corrected`, naming the first such slot, if it would
+  change a `lot` or `rebake` that someone else's correction set, unless the sender has since corrected
+  that record singly. A single correction sets what it changes, and one of several slots sets what it
+  gives. So corrected counts, the sender's own corrections and the same value again never stand in the
+  way. Inspectors are told apart by name.
+- In a record that was last corrected before several slots could be, whoever did that is taken to have
+  set what differs from the report. If it was corrected more than once, they're taken to have set both.
+- In a correction of several slots, a null `lot`, a count, a `version` or a number that no slot could
+  have gets 400. A missing record's 404 comes before a 409, and names the lowest such slot.
+- A correction of several slots may have 128 KiB, which is enough to list any one report's slots.
+  Sending it again gives each record another version.
 - A report with no slots is accepted, and changes nothing.
 - Records are never deleted. To void one, correct its counts to 0. It still counts in `slots` and
   `runs`. A lot with nothing loaded has no yield, which is null in JSON.
