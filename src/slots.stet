@@ -44,9 +44,13 @@ pub fn Amendment.applied_to(self, current: Outcome) -> Outcome {
 
 pub type Version = Int where it >= 1
 
+// For a record's lot and its rebake, the inspector whose correction last set it, and those who have
+// seen it since. Each is empty until a correction sets it.
+pub data KnownTo { lot: List<Text> = [], rebake: List<Text> = [] }
+
 // The latest correction of a record. `reported` is what the controller sent, which is never counted
-// again, and is kept to recognize the controller's retries.
-pub data Correction { by: Text, at: Moment, reported: Outcome }
+// again, and is kept to recognize the controller's retries. `known_to` is none only in older data.
+pub data Correction { by: Text, at: Moment, reported: Outcome, known_to: KnownTo? = none }
 
 // `version` goes up with each correction.
 pub data SlotRecord {
@@ -61,4 +65,46 @@ pub fn SlotRecord.reported(self) -> Outcome {
   claim if @correction is some(last) { result == last.reported } else { result == @outcome }
 
   @correction?.reported else @outcome
+}
+
+pub fn SlotRecord.known_to(self) -> KnownTo {
+  last = @correction else return KnownTo {}
+  if last.known_to is some(known_to) { return known_to }
+
+  // In older data, the last inspector saw the whole record. If there were others before them, a
+  // value that matches the report may have been changed and put back.
+  had_others = @version > 2
+  KnownTo {
+    lot: if had_others or @outcome.lot != last.reported.lot { [last.by] } else { [] },
+    rebake: if had_others or @outcome.rebake != last.reported.rebake { [last.by] } else { [] },
+  }
+}
+
+// The record after a correction by someone who has seen it.
+pub fn SlotRecord.amended(self, by: Text, amendment: Amendment, now: Moment) -> SlotRecord {
+  (outcome, known_to) = (amendment.applied_to(@outcome), @known_to())
+  @corrected(by, outcome, now, KnownTo {
+    lot: if outcome.lot != @outcome.lot { [by] } else { also_seen_by(known_to.lot, by) },
+    rebake: if outcome.rebake != @outcome.rebake {
+      [by]
+    } else {
+      also_seen_by(known_to.rebake, by)
+    },
+  })
+}
+
+fn also_seen_by(take inspectors: List<Text>, by: Text) -> List<Text> {
+  if not inspectors.is_empty() { inspectors.push_unique(by) }
+  inspectors
+}
+
+fn SlotRecord.corrected(
+  self,
+  by: Text,
+  outcome: Outcome,
+  now: Moment,
+  known_to: KnownTo,
+) -> SlotRecord {
+  correction = Correction { by, at: now, reported: @reported(), known_to }
+  SlotRecord { ..self, outcome, version: @version + 1, correction }
 }

@@ -4,7 +4,7 @@ import server/saved_state { Tx }
 import server/store
 import ./access { Controller, Inspector }
 import ./names { Name, fits_in_path, has_visible_ends }
-import ./slots { Amendment, Correction, Outcome, SlotId, SlotNumber, SlotRecord, Version }
+import ./slots { Amendment, Outcome, SlotId, SlotNumber, SlotRecord, Version }
 
 // An oven is known from the time that it's first given a key.
 pub data Oven { added_at: Moment }
@@ -260,7 +260,10 @@ pub fn State.correct(
     result.outcome == amendment.applied_to(earlier.outcome)
       and result.version == earlier.version + 1
       and result.reported_at == earlier.reported_at
-      and result.correction == Correction { by: by.name, at: now, reported: earlier.reported() }
+      and result.correction is some(last)
+      and last.by == by.name
+      and last.at == now
+      and last.reported == earlier.reported()
   }
 
   // Every other lot keeps its revision, and so its summary.
@@ -278,11 +281,13 @@ pub fn State.correct(
     fail error.conflict("the record is now at version {was.version}", code: "stale_version")
   }
 
-  outcome = amendment.applied_to(was.outcome)
-  correction = Correction { by: by.name, at: now, reported: was.reported() }
-  record = SlotRecord { ..was, outcome, version: seen + 1, correction }
+  record = was.amended(by.name, amendment, now)
+  @replace(id, was, record)
+  record
+}
+
+fn State.replace(edit self, id: SlotId, was: SlotRecord, record: SlotRecord) {
   @slots.put(id, record)
   @revise(was.outcome.lot)
-  if outcome.lot != was.outcome.lot { @revise(outcome.lot) }
-  record
+  if record.outcome.lot != was.outcome.lot { @revise(record.outcome.lot) }
 }

@@ -1,6 +1,7 @@
 // These tests break each rule in `State.rules` on purpose. The routes never do, so nothing else
 // would notice if a rule were weakened or removed.
 import server/members
+import ./slots { Correction }
 
 // Returns the message or name of the first rule that the edit breaks. Ann makes it, or else a key.
 fn broken_rule(before: State, role: Int, by_key: Bool = false, make_edit: fn(edit State)) -> Text? {
