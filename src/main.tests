@@ -142,13 +142,14 @@ fn set_up_plant(name: Str) -> Customer {
     "/ovens/{oven.name}/runs/r1/slots/1",
     with_rebake(amendment(1, "A", 10, 7, 1, 2), "false"),
   )
+  _ = ann.post("/ovens/{oven.name}/runs/r1/corrections", `{"slots":[2,1],"lot":"C","rebake":true}`)
   _ = admin.delete("/inspectors/{spare_id}")
   Customer {
     people: [admin, ann, oven],
     refused: [
       (ann, "/inspectors/*"),
       (ann, "/ovens/* except /ovens/:oven/runs/*"),
-      (ann, "POST /ovens/*"),
+      (ann, "POST /ovens/* except /ovens/:oven/runs/:run/corrections"),
       (oven, "/* except / /wall.js /events /lots /lots/:lot* /login /ovens/:oven/runs/:run/slots"),
       (oven, "GET /ovens/*"),
     ],

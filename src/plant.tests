@@ -85,6 +85,11 @@ pub fn correct(by: TestClient, path: Str, version: Int, lot: Str, loaded: Int, g
   by.put(path, amendment(version, lot, loaded, good, loaded - good))
 }
 
+// Corrects several slots of one of north's runs.
+pub fn correct_several(by: TestClient, run: Str, body: Str) -> Reply {
+  by.post("/ovens/north/runs/{run}/corrections", body)
+}
+
 // The names of the lots in a reply from /lots.
 pub fn lot_names(page: Reply) -> List<Text> {
   List.filled_by(page.int_at("lots.size"), i => page.text_at("lots.{i}.lot"))

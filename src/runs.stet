@@ -4,16 +4,23 @@ import format
 import json { Json }
 import server/http { Request, Response, SignedIn }
 import server/verbs { Verbs }
-import ./access { Controller }
+import ./access { Controller, Inspector }
 import ./names { Name }
 import ./paging
-import ./slots { Amendment, Outcome, SlotId, SlotNumber, SlotRecord, Version }
+import ./slots { Amendment, Labels, Outcome, SlotId, SlotNumber, SlotRecord, Version }
 import ./state { State, database }
 
 pub fn add_routes(edit router: http.Router<Text>) {
   router.read("GET /ovens/:oven/runs/:run/slots", list_run)
   router.read("GET /lots/:lot*/slots", list_lot)
   router.write("PUT /ovens/:oven/runs/:run/slots/:slot", correct)
+
+  // This has room for the numbers of all the slots in the longest report.
+  router.with(
+    http.Options { max_body: 128 << 10 },
+    group => group.write("POST /ovens/:oven/runs/:run/corrections", correct_several),
+  )
+
   router.with(
     http.Options { caller_kinds: ["team_key"], max_body: 1 << 20, slow: :finish },
     group => group.write("POST /ovens/:oven/runs/:run/slots", add_report),
@@ -41,12 +48,7 @@ fn add_report(
 
   claim before save_slots(_, _, _, items, _) { items == sent.slots }
 
-  error.check(
-    Set.of(sent.slots.map(item => item.slot)).size == sent.slots.size,
-    "a slot is listed twice",
-    code: "duplicate_slot",
-  )
-
+  check_listed_once(sent.slots.map(item => item.slot))
   database.write(request, caller, (state, tx) => {
     by = access.controller(tx, caller, oven)
     check_new_names(state, oven, run, sent.slots)
@@ -54,6 +56,14 @@ fn add_report(
     status: u16 = if receipt.added > 0 { 201 } else { 200 }
     http.json_of(status, receipt)
   })
+}
+
+fn check_listed_once(numbers: [SlotNumber]) {
+  error.check(
+    Set.of(numbers).size == numbers.size,
+    "a slot is listed twice",
+    code: "duplicate_slot",
+  )
 }
 
 // Only a slot that has no record brings in a name, so a retry passes even if its lot is now empty.
@@ -133,6 +143,52 @@ fn correct(
     record = state.correct(by, id, sent.version, amendment, tx.now)
     http.json_of(200, slot_view(id, record))
   })
+}
+
+data RunCorrection is Json { slots: List<SlotNumber>, labels: format.Flat<Labels> }
+data CorrectedSlots is Json { slots: List<SlotView> }
+
+// All of the listed slots are corrected, or none are.
+fn correct_several(
+  caller: SignedIn<Text>,
+  request: Request,
+  oven: Name,
+  run: Name,
+  sent: RunCorrection,
+) -> Response {
+  (numbers, labels) = (sent.slots.sorted(), sent.labels.value)
+  error.check(not numbers.is_empty(), "no slot is listed")
+  check_listed_once(numbers)
+  error.check(labels.lot is not none or labels.rebake is not none, "give lot, rebake or both")
+
+  database.write(request, caller, (state, tx) => {
+    by = access.inspector(tx)
+    if labels.lot is some(lot) and not state.lots.has(lot) { names.check_new("lot", lot) }
+    slots = relabel_slots(edit state, by, oven, run, numbers, labels, tx.now)
+    http.json_of(200, CorrectedSlots { slots })
+  })
+}
+
+fn relabel_slots(
+  edit state: State,
+  by: Inspector,
+  oven: Name,
+  run: Name,
+  numbers: [SlotNumber],
+  labels: Labels,
+  now: Moment,
+) -> List<SlotView> {
+  for slot in numbers {
+    if not state.slots.has((oven, run, slot)) { fail error.not_found("slot {slot} has no record") }
+  }
+
+  var views = List<SlotView>()
+  for slot in numbers {
+    id: SlotId = (oven, run, slot)
+    views.push(slot_view(id, state.relabel(by, id, labels, now)))
+  }
+
+  views
 }
 
 data CorrectionView { by: Text, at: Moment, reported: Outcome }

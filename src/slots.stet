@@ -42,6 +42,10 @@ pub fn Amendment.applied_to(self, current: Outcome) -> Outcome {
   Outcome { lot, loaded, good, scrap, rework, rebake: rebake else current.rebake }
 }
 
+// What an inspector gives several records at once. Whatever it leaves out stays as it is.
+pub data Labels { lot: Name?, rebake: Bool? }
+pub Labels is Json { null_is_none = false }
+
 pub type Version = Int where it >= 1
 
 // For a record's lot and its rebake, the inspector whose correction last set it, and those who have
@@ -96,6 +100,24 @@ pub fn SlotRecord.amended(self, by: Text, amendment: Amendment, now: Moment) -> 
 fn also_seen_by(take inspectors: List<Text>, by: Text) -> List<Text> {
   if not inspectors.is_empty() { inspectors.push_unique(by) }
   inspectors
+}
+
+// The record after a correction by someone who may not have seen it. Returns none if that would
+// undo another's correction that they aren't known to have seen.
+pub fn SlotRecord.relabeled(self, by: Text, labels: Labels, now: Moment) -> SlotRecord? {
+  (lot, rebake) = (labels.lot else @outcome.lot, labels.rebake else @outcome.rebake)
+  known_to = @known_to()
+  if lot != @outcome.lot and is_news_to(by, known_to.lot) { return none }
+  if rebake != @outcome.rebake and is_news_to(by, known_to.rebake) { return none }
+
+  @corrected(by, Outcome { ..@outcome, lot, rebake }, now, KnownTo {
+    lot: if labels.lot is none { known_to.lot } else { [by] },
+    rebake: if labels.rebake is none { known_to.rebake } else { [by] },
+  })
+}
+
+fn is_news_to(by: Text, known_to: [Text]) -> Bool {
+  not known_to.is_empty() and not known_to.has(by)
 }
 
 fn SlotRecord.corrected(

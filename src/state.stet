@@ -4,7 +4,7 @@ import server/saved_state { Tx }
 import server/store
 import ./access { Controller, Inspector }
 import ./names { Name, fits_in_path, has_visible_ends }
-import ./slots { Amendment, Outcome, SlotId, SlotNumber, SlotRecord, Version }
+import ./slots { Amendment, Labels, Outcome, SlotId, SlotNumber, SlotRecord, Version }
 
 // An oven is known from the time that it's first given a key.
 pub data Oven { added_at: Moment }
@@ -282,6 +282,25 @@ pub fn State.correct(
   }
 
   record = was.amended(by.name, amendment, now)
+  @replace(id, was, record)
+  record
+}
+
+// Gives one record these labels, and returns it. No version says what the inspector saw, so this
+// fails if it could overwrite a correction that they haven't.
+pub fn State.relabel(
+  edit self,
+  by: Inspector,
+  id: SlotId,
+  labels: Labels,
+  now: Moment,
+) -> SlotRecord {
+  was = error.found(@slots.get(id))
+  record = was.relabeled(by.name, labels, now) else fail error.conflict(
+    "slot {id.2} was already corrected by someone else, so look at it and correct it singly",
+    code: "already_corrected",
+  )
+
   @replace(id, was, record)
   record
 }
