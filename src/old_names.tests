@@ -1,4 +1,5 @@
 // Data from before new names were checked may have names that would now be refused.
+import json
 import server/rules
 import server/saved_state { Tx }
 import server/scenarios { anonymous }
@@ -54,6 +55,8 @@ fn with_old_lot(lot: names.Name, scene: fn()) {
   )
 }
 
+fn first_slot_to(lot: Str) -> Text { `{"slots":[1],"lot":` + json.quote(lot) + "}" }
+
 test "an oven, a run and a lot that are in use go on working" {
   lot: names.Name = each("L-7\u{200b}", "A/slots")
   with_old_lot(lot, () => {
@@ -65,6 +68,7 @@ test "an oven, a run and a lot that are in use go on working" {
     expect report(north, "r2", [slot(1, lot, 10, 9)]).status() == 201
     expect correct(admin, "/ovens/{oven}/runs/{run}/slots/3", 1, lot, 10, 9).status() == 200
     expect anonymous().get("/lots").int_at("lots.0.slots") == 4
+    expect admin.post("/ovens/{oven}/runs/{run}/corrections", first_slot_to(lot)).status() == 200
 
     // A run's name is only in use at its own oven.
     refusal = report(controller(admin, "south"), run, [slot(1, "B", 10, 9)])
@@ -90,6 +94,8 @@ test "once such a lot is emptied, a retry still passes, and nothing else brings 
     expect new_slot.status() == 400 and new_slot.text_at("field") == "slots[1].lot"
     moved_back = correct(admin, first_slot, 3, lot, 10, 9)
     expect moved_back.status() == 400 and moved_back.text_at("field") == "lot"
+    by_run = admin.post("/ovens/{oven}/runs/{run}/corrections", first_slot_to(lot))
+    expect by_run.status() == 400 and by_run.text_at("field") == "lot"
     expect anonymous().get("/lots").int_at("lots.size") == 1
   })
 }

@@ -1,11 +1,14 @@
-// The cases of the ticket "Follow rework back through the ovens". Each goes on from the one before,
-// and the first starts on data that was saved before there were rebakes.
+// The cases of the tickets "Follow rework back through the ovens" and "Correct several slots of a
+// run at once". Each goes on from the one before, and the first starts on data that was saved
+// before there were rebakes.
 import server/rules
 import server/saved_state { Tx }
 import server/scenarios { TestClient, anonymous, kill, start }
 import server/store
 import ./main
-import ./plant { amendment, controller, inspector, log_in, lot_names, report, slot, with_rebake }
+import ./plant {
+  amendment, controller, correct_several, inspector, log_in, lot_names, report, slot, with_rebake,
+}
 import ./slots { SlotId }
 import ./state { Lot, LotIndexes, Oven }
 
@@ -80,6 +83,25 @@ test "rework is followed back through the ovens, starting from older data" {
       a_correction_leaves_parts_unmatched(ann)
       a_rebake_moves_to_another_lot(ann)
       bad_values_are_refused(north, ann)
+
+      a_mistyped_lot_is_corrected(north, ann)
+      several_rebakes_are_marked(north, ann)
+      retries_undo_nothing(north)
+      lot_and_rebake_change_together(north, ann)
+      a_moved_rebake_keeps_its_mark(north, ann)
+      bad_corrections_are_refused(north, ann)
+    },
+  )
+}
+
+test "an older correction of counts doesn't stop another inspector from marking a rebake" {
+  scenarios.run(
+    old_main,
+    settings: ["ADMIN_NAME=admin", "ADMIN_PASSWORD=admin password", "OLD=1"],
+    () => {
+      reply = correct_several(log_in("admin"), "r1", `{"slots":[1],"rebake":true}`)
+      expect reply.contains(`"good":20,"scrap":9,"rework":1,"rebake":true,"version":3`)
+      expect reply.int_at("slots.0.correction.reported.good") == 28
     },
   )
 }
@@ -200,4 +222,99 @@ fn bad_values_are_refused(north: TestClient, ann: TestClient) {
   }
 
   expect_lot("M-3", "waiting=5")
+}
+
+fn run_c1() -> List<Text> {
+  [slot(1, "N-1", 40, 30, 2, 8), slot(2, "N-11", 40, 36, 0, 4), slot(3, "N-11", 20, 19, 1)]
+}
+
+fn run_c2() -> List<Text> {
+  [slot(1, "N-1", 8, 7, 1), slot(2, "N-1", 4, 4), slot(3, "N-2", 50, 50)]
+}
+
+fn a_mistyped_lot_is_corrected(north: TestClient, ann: TestClient) {
+  _ = report(north, "c1", run_c1())
+  reply = correct_several(ann, "c1", `{"slots": [3, 2], "lot": "N-1"}`)
+  expect reply.status() == 200 and reply.int_at("slots.size") == 2
+  for i, fields in [
+    `"slot":2,"lot":"N-1","loaded":40,"good":36,"scrap":0,"rework":4,"rebake":false,"version":2`,
+    `"slot":3,"lot":"N-1","loaded":20,"good":19,"scrap":1,"rework":0,"rebake":false,"version":2`,
+  ] {
+    expect reply.json_at("slots.{i}").contains(fields)
+    expect reply.text_at("slots.{i}.correction.by") == "ann"
+    expect reply.text_at("slots.{i}.correction.reported.lot") == "N-11"
+  }
+
+  expect ann.get("/ovens/north/runs/c1/slots").int_at("slots.0.version") == 1
+  expect anonymous().get("/lots/N-11").status() == 404
+  expect_lot("N-1", "started=100 waiting=12 first_pass_bp=8500 final_bp=8500")
+}
+
+fn several_rebakes_are_marked(north: TestClient, ann: TestClient) {
+  _ = report(north, "c2", run_c2())
+  expect_lot("N-1", "started=112 final_bp=8571")
+  revision = anonymous().get("/lots/N-2").int_at("revision")
+
+  events = anonymous().stream("/events")
+  expect events.next(100ms).header("event") == "changed"
+  expect anonymous().get("/?show=rework").body.contains("<th>N-1</th>")
+  expect correct_several(ann, "c2", `{"slots": [1, 2], "rebake": true}`).status() == 200
+  expect_lot("N-1", "started=100 rebaked=12 waiting=0 first_pass_bp=8500 final_bp=9600")
+  expect events.next(100ms).header("event") == "changed"
+  expect not anonymous().get("/?show=rework").body.contains("<th>N-1</th>")
+  events.close()
+  expect_lot("N-2", "revision={revision}")
+}
+
+fn retries_undo_nothing(north: TestClient) {
+  for retry in [report(north, "c1", run_c1()), report(north, "c2", run_c2())] {
+    expect retry.status() == 200 and retry.int_at("repeated") == 3
+  }
+
+  expect_lot("N-1", "final_bp=9600")
+}
+
+fn lot_and_rebake_change_together(north: TestClient, ann: TestClient) {
+  _ = report(north, "c3", [slot(1, "M-33", 5, 4, 1)])
+  _ = correct_several(ann, "c3", `{"slots": [1], "lot": "M-3", "rebake": true}`)
+  expect not lot_names(anonymous().get("/lots")).has("M-33")
+  expect_lot("M-3", "started=70 waiting=0 first_pass_bp=9285 final_bp=9857")
+}
+
+fn a_moved_rebake_keeps_its_mark(north: TestClient, ann: TestClient) {
+  _ = report(north, "c4", [with_rebake(slot(1, "N-2", 6, 6))])
+  expect correct_several(ann, "c4", `{"slots": [1], "lot": "M-1"}`).status() == 200
+  for restarts in [false, true] {
+    if restarts {
+      kill()
+      start(["OLD=0"])
+    }
+
+    expect ann.get("/ovens/north/runs/c4/slots").json_at("slots.0.rebake") == "true"
+    expect_lot("M-1", "unmatched=6 final_bp=null")
+    expect_lot("N-2", "unmatched=0 final_bp=10000")
+  }
+}
+
+fn bad_corrections_are_refused(north: TestClient, ann: TestClient) {
+  missing = correct_several(ann, "c2", `{"slots": [3, 9], "lot": "N-3"}`)
+  expect missing.status() == 404 and missing.text_at("message").contains("9")
+  for (body, at, expected) in [
+    (`{"slots": [3, 3], "lot": "N-3"}`, "error", "duplicate_slot"),
+    (`{"slots": [], "lot": "N-3"}`, "error", "bad_request"),
+    (`{"slots": [3]}`, "error", "bad_request"),
+    (`{"slots": [3], "lot": "N-3/slots"}`, "field", "lot"),
+    (`{"slots": [3], "rebake": "yes"}`, "field", "rebake"),
+  ] {
+    refusal = correct_several(ann, "c2", body)
+    expect refusal.status() == 400 and refusal.text_at(at) == expected
+  }
+
+  for client in [north, anonymous()] {
+    expect correct_several(client, "c2", `{"slots": [3], "lot": "N-3"}`).status() == 401
+  }
+
+  records = ann.get("/ovens/north/runs/c2/slots")
+  expect records.text_at("slots.2.lot") == "N-2" and records.int_at("slots.2.version") == 1
+  expect anonymous().get("/lots/N-3").status() == 404
 }
