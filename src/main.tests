@@ -4,8 +4,8 @@ import server/access_test { Customer }
 import server/request_search
 import server/scenarios { Reply, TestClient, anonymous, power_loss, start }
 import ./plant {
-  amendment, controller, correct, inspector, log_in, new_inspector, report, slot, with_rebake,
-  with_server,
+  amendment, controller, correct, correct_several, inspector, log_in, new_inspector, report, slot,
+  with_rebake, with_server,
 }
 
 with scenarios
@@ -128,6 +128,80 @@ test "whatever fails, an acknowledged change is kept, and a retry isn't counted 
     power_loss()
     start([])
     expect anonymous().get("/lots/A").contains(`"yield_bp":4000,"loaded":30,"good":12`)
+  })
+}
+
+fn three_slots_in_a() -> List<Text> { List.filled_by(3, i => slot(i + 1, "A", 10, 9)) }
+
+// Each record in a list, as its lot and its version.
+fn versions(by: TestClient, path: Str = "/ovens/north/runs/r1/slots") -> Text {
+  page = by.get(path)
+  List
+    .filled_by(page.int_at("slots.size"), i => {
+      "{page.text_at("slots.{i}.lot")}{page.int_at("slots.{i}.version")}"
+    })
+    .join(" ")
+}
+
+test "whatever the order, no list shows a correction of several slots half done" {
+  with_server(() => {
+    admin = log_in("admin")
+    _ = report(controller(admin, "north"), "r1", three_slots_in_a())
+    simulate(only: [], () => {
+      _ = tasks.all(
+        () => {
+          expect correct_several(admin, "r1", `{"slots":[1,2,3],"lot":"B","rebake":true}`).status()
+            == 200
+          expect open_rework() == "B:0/30"
+        },
+        () => for _ in 0..2 {
+          expect versions(admin) is "A1 A1 A1" | "B2 B2 B2"
+          expect versions(admin, "/lots/B/slots") is "" | "B2 B2 B2"
+        },
+        () => for _ in 0..2 {
+          board = anonymous().get("/lots")
+          expect board.int_at("lots.size") == 1 and board.int_at("lots.0.slots") == 3
+          expect open_rework() is "" | "B:0/30"
+        },
+      )
+    })
+  })
+}
+
+test "when three inspectors correct one run at once, none overwrites another" {
+  with_server(() => {
+    admin = log_in("admin")
+    (ann, bo) = (inspector(admin, "ann"), inspector(admin, "bo"))
+    _ = report(controller(admin, "north"), "r1", three_slots_in_a())
+    statuses = simulate(
+      only: [],
+      () => tasks.all(
+        () => correct(admin, "/ovens/north/runs/r1/slots/2", 1, "D", 10, 9).status(),
+        () => correct_several(ann, "r1", `{"slots":[1,2],"lot":"B"}`).status(),
+        () => correct_several(bo, "r1", `{"slots":[2,3],"lot":"C"}`).status(),
+      ),
+    )
+
+    expect (statuses, versions(admin)) is ((200, 409, 409), "A1 D2 A1")
+      | ((409, 200, 409), "B2 B2 A1")
+      | ((409, 409, 200), "A1 C2 C2")
+  })
+}
+
+test "whatever fails, a correction of several slots is saved whole or not at all" {
+  with_server(() => {
+    admin = log_in("admin")
+    _ = report(controller(admin, "north"), "r1", three_slots_in_a())
+    (retrying_admin, body) =
+      (admin.with_header("idempotency-key", "k"), `{"slots":[1,3],"lot":"B"}`)
+    reply = simulate(() => correct_several(retrying_admin, "r1", body))
+    saved = versions(admin)
+    expect saved == "B2 A1 B2" or (saved == "A1 A1 A1" and reply.end is not :status(200))
+
+    expect correct_several(retrying_admin, "r1", body).status() == 200
+    power_loss()
+    start([])
+    expect versions(admin) == "B2 A1 B2" and good_in_a() == 9
   })
 }
 

@@ -1,5 +1,6 @@
 // Compares the server with a plain model, written from SPEC.md and NOTES.md, that has no cache and
 // no index.
+import json
 import server/scenarios { OpenStream, Reply, TestClient, anonymous, kill, power_loss, start }
 import ./plant {
   amendment, controller, inspector, log_in, lot_names, slot, with_rebake, with_server,
@@ -43,6 +44,10 @@ data Line { slot: Few, counts: Counts, repeats: Bool = false }
 type Lines = List<Line> where it.size <= 3
 data Report { oven: OvenName, run: Few, lines: Lines }
 
+// A correction of several slots of a run.
+type Numbers = List<Few> where it.size <= 3
+data Several { oven: OvenName, run: Few, slots: Numbers, lot: LotName?, rebake: Bool? }
+
 // How far a correction's version is from the record's.
 type Lead = Int where -1 <= it <= 1
 
@@ -53,9 +58,20 @@ type Step =
   | retry(Parts)  // Sends an earlier report again.
   | correct(Person, Place, Lead, Counts)
   | correct_with_key(Place, Counts)
-  | restart(Bool)  // True if the power is lost.
+  | correct_several(Person, Several)
+  | correct_run(Person, Parts, LotName?, Bool?)  // Lists all the records of some record's run.
+  | restart(Bool)                                // True if the power is lost.
 
-data Record { counts: Counts, reported: Counts, version: Int = 1, corrector: Person? = none }
+// One of a record's corrections. Only a single one shows that its sender had seen the record.
+data Past { by: Person, is_single: Bool, sets_lot: Bool, sets_rebake: Bool }
+
+data Record { counts: Counts, reported: Counts, version: Int = 1, history: List<Past> = [] }
+
+// Whether the last correction that `sets` a value is one that this person may not have seen.
+fn Record.has_unseen(self, person: Person, sets: fn(Past) -> Bool) -> Bool {
+  at = @history.find_last_where(sets) else return false
+  @history[at].by != person and not @history[at..].any(past => past.by == person and past.is_single)
+}
 
 type Model {
   records: Map<Place, Record> = Map(),
@@ -99,14 +115,58 @@ fn Model.correct(edit self, by: Person, place: Place, version: Int, counts: Coun
   if counts.uncounted < 0 or version < 1 { return 400 }
   was = copy @records.get(place) else return 404
   if version != was.version { return 409 }
+  amended = counts.or_rebake(was.counts.rebake)
+  past = Past {
+    by,
+    is_single: true,
+    sets_lot: amended.lot != was.counts.lot,
+    sets_rebake: amended.rebake != was.counts.rebake,
+  }
+
   @records[place] = Record {
     ..was,
-    counts: counts.or_rebake(was.counts.rebake),
+    counts: amended,
     version: version + 1,
-    corrector: by,
+    history: was.history + [past],
   }
 
   @note_change([was.counts.lot, counts.lot])
+  200
+}
+
+// Returns the status that the request should get.
+fn Model.correct_several(edit self, by: Person, sent: Several) -> Int {
+  if sent.slots.is_empty() or Set.of(sent.slots).size < sent.slots.size { return 400 }
+  if sent.lot is none and sent.rebake is none { return 400 }
+  places = sent.slots.map(slot => Place { oven: sent.oven, run: sent.run, slot })
+  if not places.all(place => @records.has(place)) { return 404 }
+
+  var records = copy @records, lots = List<LotName>()
+  for place in places {
+    was = @records[place]
+    (lot, rebake) = (sent.lot else was.counts.lot, sent.rebake else was.counts.rebake)
+    if lot != was.counts.lot and was.has_unseen(by, past => past.sets_lot) { return 409 }
+    if rebake != was.counts.rebake and was.has_unseen(by, past => past.sets_rebake) { return 409 }
+
+    past = Past {
+      by,
+      is_single: false,
+      sets_lot: sent.lot is not none,
+      sets_rebake: sent.rebake is not none,
+    }
+
+    records[place] = Record {
+      ..was,
+      counts: Counts { ..was.counts, lot, rebake },
+      version: was.version + 1,
+      history: was.history + [past],
+    }
+
+    lots.extend([was.counts.lot, lot])
+  }
+
+  @records = records
+  @note_change(lots)
   200
 }
 
@@ -161,6 +221,16 @@ fn Plant.correct(edit self, by: Person, place: Place, lead: Lead, counts: Counts
   status
 }
 
+fn Plant.correct_several(edit self, by: Person, sent: Several) -> Int {
+  var body = json.object().put("slots", sent.slots)
+  if sent.lot is some(lot) { body = body.put("lot", lot.name) }
+  if sent.rebake is some(rebake) { body = body.put("rebake", rebake) }
+  path = "/ovens/{sent.oven.name}/runs/{sent.run}/corrections"
+  status = @model.correct_several(by, sent)
+  expect @people[Int(by)].post(path, body.finish()).status() == status
+  status
+}
+
 // Returns the status of the step's request, or 0 if it made none.
 fn Plant.take_step(edit self, step: Step) -> Int {
   match step {
@@ -195,6 +265,14 @@ fn Plant.take_step(edit self, step: Step) -> Int {
       expect send_correction(@ovens[Int(place.oven)], place, @model.version_at(place), counts)
         == 401
       401
+    }
+    :correct_several(by, sent) => @correct_several(by, sent)
+    :correct_run(by, which, lot, rebake) => {
+      places = @model.records.keys()
+      if places.is_empty() { return 0 }
+      Place { oven, run, .. } = places[which % places.size]
+      slots = places.filter(at => at.oven == oven and at.run == run).map(at => at.slot)
+      @correct_several(by, Several { oven, run, slots, lot, rebake })
     }
     :restart(loses_power) => {
       @events.close()
@@ -258,8 +336,8 @@ fn Plant.expect_records(self, lot: LotName, records: Map<Place, Record>) {
         + "{counts_json(record.counts)},\"version\":{record.version},"
     )
 
-    if record.corrector is some(person) {
-      expect listed.text_at("slots.{i}.correction.by") == person.name
+    if record.history.last() is some(past) {
+      expect listed.text_at("slots.{i}.correction.by") == past.by.name
       expect listed.json_at("slots.{i}.correction.reported") == "\{{counts_json(record.reported)}}"
     } else {
       expect listed.json_at("slots.{i}.correction") == "null"
@@ -350,6 +428,20 @@ test "the server matches the model through retries, refusals and restarts" (step
   with_server(() => { _ = play(steps) })
 }
 
+type Fix = singly(Person, Few, Counts) | together(Person, LotName?, Bool?)
+
+test "the server matches the model while two people correct one run" (fixes: [Fix; 12]) {
+  set_time_limit(120s)
+  counts = Counts { lot: :a, good: 5, scrap: 1, rework: 1, uncounted: 0 }
+  reported = Step.report(north_run(0, [Line { slot: 0, counts }, Line { slot: 1, counts }]))
+  steps = fixes.map(fix => match fix {
+    :singly(by, slot, drawn) => Step.correct(by, Place { oven: :north, run: 0, slot }, 0, drawn)
+    :together(by, lot, rebake) => Step.correct_run(by, 0, lot, rebake)
+  })
+
+  with_server(() => { _ = play([reported] + steps) })
+}
+
 // Drawn steps may miss an outcome, and this can't.
 test "the server matches the model for each outcome that a step can have" {
   in_a = Counts { lot: :a, good: 5, scrap: 1, rework: 1, uncounted: 2 }
@@ -358,6 +450,7 @@ test "the server matches the model for each outcome that a step can have" {
   too_many = Counts { ..in_a, uncounted: -1 }
   (first, second) = (Line { slot: 0, counts: in_a }, Line { slot: 1, counts: in_b })
   place = Place { oven: :north, run: 0, slot: 0 }
+  both = Several { oven: :north, run: 0, slots: [1, 0], lot: :c, rebake: none }
   cases: List<(Step, Int)> = [
     (:correct(:ann, place, 0, in_a), 404),
     (:report(north_run(0, [])), 200),
@@ -381,6 +474,16 @@ test "the server matches the model for each outcome that a step can have" {
     (:correct(:ann, place, 0, in_a.or_rebake(true)), 200),
     (:correct(:ann, place, 0, in_b), 200),
     (:correct(:ann, place, 0, in_b.or_rebake(false)), 200),
+    (:correct_several(:ann, Several { ..both, slots: [] }), 400),
+    (:correct_several(:ann, Several { ..both, slots: [0, 0] }), 400),
+    (:correct_several(:ann, Several { ..both, lot: none }), 400),
+    (:correct_several(:ann, Several { ..both, oven: :south }), 404),
+    (:correct_several(:admin, both), 409),
+    (:correct_several(:ann, both), 200),
+    (:restart(true), 0),
+    (:correct_run(:admin, 0, none, true), 409),
+    (:correct_several(:admin, Several { ..both, slots: [1], rebake: true }), 200),
+    (:correct_run(:ann, 0, :a, none), 409),
   ]
 
   with_server(() => {
