@@ -15,9 +15,9 @@ pub fn add_routes(edit router: http.Router<Text>) {
   router.read("GET /lots/:lot*/slots", list_lot)
   router.write("PUT /ovens/:oven/runs/:run/slots/:slot", correct)
 
-  // This has room for the numbers of all the slots in the longest report.
+  // This has room for the numbers of all the slots in the longest report, and time to correct them.
   router.with(
-    http.Options { max_body: 128 << 10 },
+    http.Options { max_body: 128 << 10, cpu: 10s },
     group => group.write("POST /ovens/:oven/runs/:run/corrections", correct_several),
   )
 

@@ -163,6 +163,14 @@ def a_board_of_rework_gains_and_loses_lots():
     assert tab.hear() == "changed" and screen(tab) == []
 
 
+def a_board_follows_a_correction_of_several_slots():
+    tab = Tab("/?show=rework")
+    assert tab.hear() == "changed" and screen(tab) == []
+    for rebake, shown in [(False, [9_090]), (True, [])]:
+        call("POST", "/ovens/north/runs/r1/corrections", {"slots": [4, 5], "rebake": rebake}, admin)
+        assert tab.hear() == "changed" and screen(tab) == shown
+
+
 server = start()
 try:
     admin = call("POST", "/login", {"name": "admin", "password": PASSWORD})["token"]
@@ -180,6 +188,7 @@ try:
         a_board_past_the_limit_on_streams_reads_every_two_seconds,
         a_board_stays_on_its_own_page,
         a_board_of_rework_gains_and_loses_lots,
+        a_board_follows_a_correction_of_several_slots,
     ]:
         print(case.__name__)
         restart()  # This ends the streams of the case before.
