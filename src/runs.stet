@@ -8,7 +8,7 @@ import ./access { Controller, Inspector }
 import ./names { Name }
 import ./paging
 import ./slots { Amendment, Labels, Outcome, SlotId, SlotNumber, SlotRecord, Version }
-import ./state { State, database }
+import ./state { State, database, revising_carries_over }
 
 pub fn add_routes(edit router: http.Router<Text>) {
   router.read("GET /ovens/:oven/runs/:run/slots", list_run)
@@ -156,9 +156,16 @@ fn correct_several(
   run: Name,
   sent: RunCorrection,
 ) -> Response {
+  // What's corrected is what was sent, under the path's oven and run.
+  claim before relabel_slots(_, _, saved_oven, saved_run, listed, given, _) {
+    saved_oven == oven
+      and saved_run == run
+      and is_permutation(listed, sent.slots)
+      and given == sent.labels.value
+  }
+
   (numbers, labels) = (sent.slots.sorted(), sent.labels.value)
   error.check(not numbers.is_empty(), "no slot is listed")
-  check_listed_once(numbers)
   error.check(labels.lot is not none or labels.rebake is not none, "give lot, rebake or both")
 
   database.write(request, caller, (state, tx) => {
@@ -178,14 +185,50 @@ fn relabel_slots(
   labels: Labels,
   now: Moment,
 ) -> List<SlotView> {
+  claim succeeds
+    == (numbers.all_distinct(slot => slot) and every slot in numbers {
+      (old state.slots).row((oven, run, slot)) is some(was)
+        and not was.is_overwritten_unseen(by.name, labels)
+    })
+
+  claim if succeeds {
+    every slot in numbers {
+      (old state.slots).row((oven, run, slot)) is some(was)
+        and state.slots.row((oven, run, slot)) is some(record)
+        and record.is_relabeling_of(was, by.name, labels, now)
+    }
+  }
+
+  claim every id: SlotId {
+    (id.0 == oven and id.1 == run and numbers.any(slot => slot == id.2))
+      or state.slots.row(id) == (old state.slots).row(id)
+  }
+
+  claim if succeeds { state.has_revised_lots(old state) }
+
+  check_listed_once(numbers)
   for slot in numbers {
     if not state.slots.has((oven, run, slot)) { fail error.not_found("slot {slot} has no record") }
   }
 
   var views = List<SlotView>()
-  for slot in numbers {
+  for done, slot in numbers {
+    invariant state.has_revised_lots(old state)
+    invariant every i in done..numbers.size {
+      state.slots.row((oven, run, numbers[i])) == (old state.slots).row((oven, run, numbers[i]))
+    }
+
+    invariant every i in 0..done {
+      (old state.slots).row((oven, run, numbers[i])) is some(was)
+        and not was.is_overwritten_unseen(by.name, labels)
+        and state.slots.row((oven, run, numbers[i])) is some(record)
+        and record.is_relabeling_of(was, by.name, labels, now)
+    }
+
+    spec earlier = state
     id: SlotId = (oven, run, slot)
     views.push(slot_view(id, state.relabel(by, id, labels, now)))
+    proof revising_carries_over(old state, earlier, state)
   }
 
   views

@@ -84,8 +84,26 @@ pub fn SlotRecord.known_to(self) -> KnownTo {
   }
 }
 
+// A correction set the value, and this inspector isn't known to have seen that.
+spec fn is_unseen(known_to: [Text], name: Text) -> Bool {
+  known_to.size > 0 and every other in known_to { other != name }
+}
+
 // The record after a correction by someone who has seen it.
 pub fn SlotRecord.amended(self, by: Text, amendment: Amendment, now: Moment) -> SlotRecord {
+  // They've now seen both values. Nobody else has seen one that they changed, or any more than
+  // before.
+  claim every name: Text {
+    is_unseen(result.known_to().lot, name)
+      == (name != by and (result.outcome.lot != @outcome.lot or is_unseen(@known_to().lot, name)))
+  }
+
+  claim every name: Text {
+    is_unseen(result.known_to().rebake, name)
+      == (name != by
+        and (result.outcome.rebake != @outcome.rebake or is_unseen(@known_to().rebake, name)))
+  }
+
   (outcome, known_to) = (amendment.applied_to(@outcome), @known_to())
   @corrected(by, outcome, now, KnownTo {
     lot: if outcome.lot != @outcome.lot { [by] } else { also_seen_by(known_to.lot, by) },
@@ -105,6 +123,16 @@ fn also_seen_by(take inspectors: List<Text>, by: Text) -> List<Text> {
 // The record after a correction by someone who may not have seen it. Returns none if that would
 // undo another's correction that they aren't known to have seen.
 pub fn SlotRecord.relabeled(self, by: Text, labels: Labels, now: Moment) -> SlotRecord? {
+  claim (result is none) == @is_overwritten_unseen(by, labels)
+  claim if result is some(record) { record.is_relabeling_of(self, by, labels, now) }
+
+  // Only they have seen a value that they gave, and they learn nothing of one that they left out.
+  claim if result is some(record) {
+    record.known_to().lot == (if labels.lot is none { @known_to().lot } else { [by] })
+      and record.known_to().rebake
+        == (if labels.rebake is none { @known_to().rebake } else { [by] })
+  }
+
   (lot, rebake) = (labels.lot else @outcome.lot, labels.rebake else @outcome.rebake)
   known_to = @known_to()
   if lot != @outcome.lot and is_news_to(by, known_to.lot) { return none }
@@ -114,6 +142,57 @@ pub fn SlotRecord.relabeled(self, by: Text, labels: Labels, now: Moment) -> Slot
     lot: if labels.lot is none { known_to.lot } else { [by] },
     rebake: if labels.rebake is none { known_to.rebake } else { [by] },
   })
+}
+
+pub spec fn SlotRecord.is_overwritten_unseen(self, by: Text, labels: Labels) -> Bool {
+  (labels.lot is some(lot) and lot != @outcome.lot and is_unseen(@known_to().lot, by))
+    or (labels.rebake is some(rebake)
+      and rebake != @outcome.rebake
+      and is_unseen(@known_to().rebake, by))
+}
+
+// It's `was` with the values given and the same counts, as one more correction.
+pub spec fn SlotRecord.is_relabeling_of(
+  self,
+  was: SlotRecord,
+  by: Text,
+  labels: Labels,
+  now: Moment,
+) -> Bool {
+  @outcome.lot == (labels.lot else was.outcome.lot)
+    and @outcome.rebake == (labels.rebake else was.outcome.rebake)
+    and @outcome.loaded == was.outcome.loaded
+    and @outcome.good == was.outcome.good
+    and @outcome.scrap == was.outcome.scrap
+    and @outcome.rework == was.outcome.rework
+    and @version == was.version + 1
+    and @reported_at == was.reported_at
+    and @correction is some(last)
+    and last.by == by
+    and last.at == now
+    and last.reported == was.reported()
+}
+
+// Whatever a correction changed is still there after someone else's correction of several slots.
+pub proof fn a_correction_is_not_undone(
+  was: SlotRecord,
+  corrected: SlotRecord,
+  first: Text,
+  second: Text,
+  amendment: Amendment,
+  first_labels: Labels,
+  second_labels: Labels,
+  now: Moment,
+  later: Moment,
+) {
+  require first != second
+  require corrected == was.amended(first, amendment, now)
+    or corrected == was.relabeled(first, first_labels, now)
+  claim if corrected.relabeled(second, second_labels, later) is some(last) {
+    (corrected.outcome.lot == was.outcome.lot or last.outcome.lot == corrected.outcome.lot)
+      and (corrected.outcome.rebake == was.outcome.rebake
+        or last.outcome.rebake == corrected.outcome.rebake)
+  }
 }
 
 fn is_news_to(by: Text, known_to: [Text]) -> Bool {

@@ -169,6 +169,36 @@ pub proof fn revision_fixes_records(earlier: State, later: State, lot: Text) {
   claim every id: SlotId { later.record_in(lot, id) == earlier.record_in(lot, id) }
 }
 
+// What `rules` asks of the lots, in a form that carries over from one edit of a change to the next.
+pub spec fn State.has_revised_lots(self, before: State) -> Bool {
+  lots_are_right = every lot: Text {
+    @is_up_to_date(before.revision, lot)
+      or (@lots.row(lot) == before.lots.row(lot)
+        and @records_of(lot).size() == before.records_of(lot).size())
+  }
+
+  @revision >= before.revision and lots_are_right and every id: SlotId {
+    @slots.row(id) == before.slots.row(id)
+      or (before.slots.row(id) is some(was)
+        and @slots.row(id) is some(now)
+        and @is_up_to_date(before.revision, was.outcome.lot)
+        and @is_up_to_date(before.revision, now.outcome.lot))
+  }
+}
+
+spec fn State.is_up_to_date(self, since: Int, lot: Text) -> Bool {
+  if @lots.row(lot) is some(row) {
+    since < row.revision <= @revision and @records_of(lot).size() > 0
+  } else {
+    @records_of(lot).size() == 0
+  }
+}
+
+pub proof fn revising_carries_over(first: State, second: State, third: State) {
+  require second.has_revised_lots(first), third.has_revised_lots(second)
+  claim third.has_revised_lots(first)
+}
+
 // Tests the name of each oven, run and lot that `before` didn't have.
 fn State.all_new_names(self, before: State, is_allowed: fn(Str) -> Bool) -> Bool {
   @ovens.all_changes(before.ovens, (oven, was, _) => was is not none or is_allowed(oven))
@@ -295,6 +325,24 @@ pub fn State.relabel(
   labels: Labels,
   now: Moment,
 ) -> SlotRecord {
+  claim succeeds
+    == ((old @slots).row(id) is some(earlier)
+      and not earlier.is_overwritten_unseen(by.name, labels))
+  claim if succeeds { @slots.row(id) == result }
+  claim @slots.differs_only_at(old @slots, id)
+  claim if succeeds and (old @slots).row(id) is some(earlier) {
+    result.is_relabeling_of(earlier, by.name, labels, now)
+  }
+
+  claim if succeeds { @has_revised_lots(old self) }
+
+  // Every other lot keeps its revision, and so its summary.
+  claim every lot: Text {
+    lot == labels.lot
+      or lot == (old @slots).row(id)?.outcome.lot
+      or @lots.row(lot) == (old @lots).row(lot)
+  }
+
   was = error.found(@slots.get(id))
   record = was.relabeled(by.name, labels, now) else fail error.conflict(
     "slot {id.2} was already corrected by someone else, so look at it and correct it singly",
