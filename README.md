@@ -33,6 +33,28 @@ Open http://127.0.0.1:8080/, and watch it as you give an oven a key, report a ru
       '{"version": 1, "lot": "L-7", "loaded": 30, "good": 20, "scrap": 9, "rework": 1}'
     curl $url/lots/L-7    # {"lot":"L-7","yield_bp":6666,"loaded":30,"good":20,…}
 
+### Correcting several slots
+
+If a lot's name was mistyped, or a rebake wasn't marked, an inspector can correct many slots of one run
+at once. List their numbers, with `lot`, `rebake` or both:
+
+    curl $url/ovens/north/runs/c1/slots --oauth2-bearer $key --json '{"slots": [
+      {"slot": 2, "lot": "N-11", "loaded": 40, "good": 36, "scrap": 0, "rework": 4},
+      {"slot": 3, "lot": "N-11", "loaded": 20, "good": 19, "scrap": 1, "rework": 0}]}'
+    curl $url/ovens/north/runs/c1/corrections --oauth2-bearer $admin --json \
+      '{"slots": [2, 3], "lot": "N-1"}'    # {"slots":[{"oven":"north","run":"c1","slot":2,"lot":"N-1",…
+
+Each record keeps its counts, and gets a new version with the inspector's name. All are saved or none
+are, and a slot that has no record gets the request 404.
+
+- **It won't overwrite a colleague's correction.** If it would change a `lot` or `rebake` that someone
+  else's correction set, it gets 409 `already_corrected`, with the slot's number. Look at that record,
+  and either leave it out or correct it singly, with its `version`. Corrected counts are no obstacle.
+- Each correction now saves who has seen it, so once any record has been corrected, a release from
+  before this route won't start on the data.
+
+The longest request, of over 23,000 slots, took about 2 s, and other writes wait for it.
+
 ### Following rework
 
 A slot with `"rebake": true` holds its lot's rework, being baked again. A slot can't mix new and rebaked
@@ -60,8 +82,9 @@ parts, so load them in separate slots. Here 50 of 100 parts are good at once, an
 
 Open http://127.0.0.1:8080/?show=rework for a wall of just the lots with waiting or unmatched parts.
 
-- **Old rework shows as waiting until an inspector marks its rebakes,** by correcting each of those
-  records with `"rebake": true`. A correction may also clear the mark, and keeps it if it leaves `rebake` out.
+- **Old rework shows as waiting until an inspector marks its rebakes,** by correcting those records
+  with `"rebake": true`, which takes [one request for each run](#correcting-several-slots). A correction
+  may also clear the mark, and keeps it if it leaves `rebake` out.
 - **Rework that's thrown away is corrected to scrap,** in the record that sent it to rework. Until then
   it shows as waiting.
 - Once a rebake has been saved, a release from before there were rebakes won't start on the data.
@@ -100,6 +123,7 @@ counts is taken as a retry, and is never counted.
 | The oven's key | `POST /ovens/:oven/runs/:run/slots` | Reports slots. All are saved or none are, and it's safe to retry |
 | An inspector or admin | `GET /ovens/:oven/runs/:run/slots`, `GET /lots/:lot/slots` | Lists slot records |
 | | `PUT /ovens/:oven/runs/:run/slots/:slot` | Corrects one. It gets 409 unless `version` is the record's current one |
+| | `POST /ovens/:oven/runs/:run/corrections` | Gives the listed `slots` a `lot`, a `rebake` or both. All are saved or none are |
 | | `POST /password`, `POST /logout` | The first takes `password` and `new_password` |
 | An admin | `POST /ovens/:oven/keys` | Takes the admin's `password` and an optional `label`, and shows the `key` once |
 | | `GET /ovens`, `DELETE /ovens/:oven/keys/:id` | Lists and revokes keys |
@@ -127,9 +151,13 @@ gets 400, with a `field` that says where it is, such as `slots[2].lot` for a rep
   that request, and a page's lots all come from one reading.
 - A new slot is saved as it was sent, at version 1. Reporting a slot that already has a record changes
   nothing. When a report is saved, each of its slots is on record, and the receipt counts the new ones.
-- An inspector's valid correction is accepted exactly when it names the record's current version. It
+- An inspector's valid correction of one slot is accepted exactly when it names the current version. It
   replaces that one record, adds 1 to the version, and keeps the time of the report. It keeps the
   record's `rebake` unless it gives one.
+- A correction of several slots gives each listed record the values sent, keeps its counts and its report,
+  and adds 1 to its version. It changes no other record. Its slots are accepted exactly when each is
+  listed once, has a record, and loses no `lot` or `rebake` that a correction set and the sender isn't
+  known to have seen. So it never undoes a change that someone else has just made to either.
 - No route removes a record, loses the counts that the controller reported, or changes a record
   without raising its version. Only someone with an account changes one, and it then has their name
   and the time of the change.
@@ -163,6 +191,8 @@ gets 400, with a `field` that says where it is, such as `slots[2].lot` for a rep
 - That a read after a commit never gets an earlier summary, from end to end, by racing reads with writes.
 - That `show=rework` lists just the lots with waiting or unmatched parts, and never includes or omits one
   for its earlier figures. That's compared with the model, raced, and run on a year's records.
+- That a correction of several slots is saved whole or not at all, and that no list shows it half done,
+  through races and crashes. Also its reply, and who is taken to have seen an older record's corrections.
 - That records from before there were rebakes are read as not being rebakes.
 - That acknowledged changes survive crashes, power cuts and a full disk.
 - Who may use each route, and paging.
