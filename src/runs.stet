@@ -213,6 +213,8 @@ fn relabel_slots(
 
   var views = List<SlotView>()
   for done, slot in numbers {
+    // The rules compare the end of the change with its start, so this has to span every slot so
+    // far.
     invariant state.has_revised_lots(old state)
     invariant every i in done..numbers.size {
       state.slots.row((oven, run, numbers[i])) == (old state.slots).row((oven, run, numbers[i]))
