@@ -135,54 +135,56 @@ gets 400, with a `field` that says where it is, such as `slots[2].lot` for a rep
 
 ## What's proved, and what isn't
 
-**Proved,** taking the store's word for its tables and indexes:
-- When a summary is worked out, its loaded, good, scrap and rework are the sums over that lot's
-  records, and no others, and its slots and runs count them. Its yield is good ÷ loaded in basis
-  points, rounded down. A yield never exceeds 10000, and is 10000 only if every part is good.
-- Its started, rebaked, waiting, unmatched, first-pass yield and final yield are as the table above says,
-  so they depend only on the lot's records, and not on their order.
-- While nothing is unmatched, its good, scrap and waiting together never exceed started. Its final yield
-  is never below its first-pass yield or above 10000, and is 10000 only with no scrap and nothing waiting.
-- A lot and a revision stand for one set of records for good, whatever routes run, even if the lot
-  leaves the board and comes back. A lot is in the table of lots exactly while it has records.
-- The cache is asked for a summary by the lot's current revision, and is only given that revision's
-  summary. One that was worked out at any other time has the same figures. So `/`, `/lots` and
-  `/lots/:lot`, which pass summaries on unaltered, show the figures of the data that they read during
-  that request, and a page's lots all come from one reading.
+**Proved about a lot's figures:**
+- Its loaded, good, scrap and rework are the sums over its own records, and its slots and runs count them.
+- Its yield is good ÷ loaded in basis points, rounded down. It never exceeds 10000, and is 10000 only if
+  every part is good.
+- Its started, rebaked, waiting, unmatched, first-pass yield and final yield are as in
+  [the table above](#following-rework), whatever order the records came in.
+- While nothing is unmatched, its good, scrap and waiting together never exceed started.
+- Its final yield is never below its first-pass yield or above 10000, and is 10000 only with no scrap and
+  nothing waiting.
+- It has a summary exactly while it has records.
+- A kept summary is never out of date. `/`, `/lots` and `/lots/:lot` give the figures of the records as
+  they stood at one moment during the request, even for a lot that has left the board and come back. All
+  the lots on a page are from the same moment.
+- Adding or correcting a record, by any route, ends the kept summaries of its old and new lots. That other
+  lots keep theirs is proved for one record at a time, and only tested for a whole request.
+
+**Proved about reports and corrections:**
 - A new slot is saved as it was sent, at version 1. Reporting a slot that already has a record changes
   nothing. When a report is saved, each of its slots is on record, and the receipt counts the new ones.
-- An inspector's valid correction of one slot is accepted exactly when it names the current version. It
-  replaces that one record, adds 1 to the version, and keeps the time of the report. It keeps the
-  record's `rebake` unless it gives one.
+- A valid correction of one slot is accepted exactly when it names the current version. It replaces just
+  that record, and adds 1 to its version. It keeps the time of the report, and `rebake` unless it gives one.
 - A correction of several slots gives each listed record the values sent, keeps its counts and its report,
-  and adds 1 to its version. It changes no other record. Its slots are accepted exactly when each is
-  listed once, has a record, and loses no `lot` or `rebake` that a correction set and the sender isn't
-  known to have seen. So it never undoes a change that someone else has just made to either.
-- No route removes a record, loses the counts that the controller reported, or changes a record
-  without raising its version. Only someone with an account changes one, and it then has their name
-  and the time of the change.
-- Whichever route adds or corrects a record, its old and new lots each get a newer revision in the same
-  change, or leave the board if they have no records left. Saving one report's slot or one correction
-  leaves the other lots' revisions alone.
-- The role that's worked out for a new admin is above 0, and above that of every account it's compared
-  with. That it's compared with them all, and decides who can remove whom, is only tested.
-- A report passes the check on new names exactly when each slot already has a record, or has a run and a
-  lot whose names are in use or allowed. Which names are allowed is only tested.
+  and adds 1 to its version. It changes no other record.
+- A correction of several slots mustn't undo a colleague's `lot` or `rebake` unseen. **Only part of that
+  is proved:** its slots are accepted exactly when each is listed once, has a record, and would lose no
+  value that the record marks as unseen by the sender. That corrections save the right marks is only
+  tested, and [REVIEWS.md](REVIEWS.md) shows two requests that together undo a colleague's correction.
+- No route removes a record, loses what the controller reported, or changes a record without raising its
+  version. Only someone with an account changes one, and it then has their name and the time.
+
+**Proved about admins and names:**
+- A new admin's role is above an inspector's, and above that of every account it's compared with. That
+  it's compared with them all, and decides who can remove whom, is only tested.
+- A report is refused for a new name exactly when a new slot would bring in a run's or a lot's name that
+  isn't allowed. Which names are allowed is only tested.
 
 **Where the proofs stop:**
-- They take on trust that the cache returns only what it was given, and that a reading of the store
-  has every change that has committed.
-- They start from an empty store, and go one change at a time. Data that was edited in some other way
-  isn't covered.
-- They end at the values that a handler is given and passes on, before any JSON or HTML. They don't say
-  which lots are on a page, or that a request isn't refused before it gets there.
+- They trust Stet's libraries: that the store's tables and indexes are right, that a read sees every change
+  that has been saved, and that the cache returns only what it was given.
+- They cover only data that this program wrote, starting from an empty store. Data from an earlier release,
+  or that was edited in some other way, isn't covered.
+- They don't cover reading a request's JSON, or writing the reply's JSON or HTML. They don't say which lots
+  are on a page, or that a good request isn't refused for some other reason.
 
 **Checked at run time:**
 - Good, scrap and rework never exceed loaded, wherever a record is read from a request or built.
 - Each caller's key, session and role, that only an admin adds an oven, and that an account is removed
   only by someone with a higher role.
 - That a new name has nothing unseen at either end, and fits in a path, whichever route brings it in.
-- That a summary from the cache has the lot and the revision that were asked for.
+- That a summary from the cache is for the lot that was asked for, and its current `revision`.
 
 **Only tested:**
 - That valid requests are accepted and others get the right refusal, that every lot is listed, and that
@@ -192,8 +194,9 @@ gets 400, with a `field` that says where it is, such as `slots[2].lot` for a rep
 - That `show=rework` lists just the lots with waiting or unmatched parts, and never includes or omits one
   for its earlier figures. That's compared with the model, raced, and run on a year's records.
 - That a correction of several slots is saved whole or not at all, and that no list shows it half done,
-  through races and crashes. Also its reply, and who is taken to have seen an older record's corrections.
-- That records from before there were rebakes are read as not being rebakes.
+  through races and crashes. Also its reply.
+- That records from before there were rebakes are read as not being rebakes, and who is taken to have
+  seen an older record's corrections.
 - That acknowledged changes survive crashes, power cuts and a full disk.
 - Who may use each route, and paging.
 - That an admin can remove just those added before them, through restarts and on older data, and that a
