@@ -63,3 +63,51 @@ README.md or NOTES.md names each of these. Each was tried, and could hurt a user
   660,000 records (2.8 s), and 40 readers of a changing lot of 300,000 (0.2 s at worst).
 
 The wall wasn't tried in a real browser. Its script was run under Node, with a stand-in for the page.
+
+## 2027-01-07, a second review, at 239c19d
+No new bug was found. The code hasn't changed since the review above, so its bug and gaps are still open.
+
+### More gaps, for the owner to decide
+Each was seen on the built server. None lost an acknowledged change or gave a wrong figure.
+- **When memory is nearly full, one very large lot takes down the whole wall.** With `STET_MEMORY=128M`,
+  an oven reported runs of 2,000 slots, half of them in one lot. At 1.6 million records `GET /` got 500
+  `over_cpu`, a little before reports got 507. With 805,000 records in that lot, `/`, `/lots` and the lot's
+  own summary got 500 every time, even after a restart. They worked again at `256M`. With 1.8 million records
+  in 50 lots, the first three reads after a restart got 500. It isn't counted as a bug, since it takes
+  full memory and lots of that size. But README.md doesn't say what happens when memory fills, and
+  records can't be deleted.
+- **`/healthz` says `ok` while no report can be saved.** It did with memory full, and with a limit on the
+  size of the server's files, when reports got 507. It also did after the data folder was replaced by a
+  copy under the running server. Reports then got 503 for the minute that it was watched, and the wall
+  looked normal. README.md says that the route tells "whether the server is ready".
+- **A run's name that ends in an ordinary space gets 404, "run: it wasn't found".** So does one that
+  begins with a space, or has 101 bytes. With a no-break space it gets 400 and the reason. Whoever sets
+  up a controller that pads its names may think that runs have to be created first. An oven's name is
+  treated the same way.
+- **A mistyped oven stays in `GET /ovens` for good,** even once its only key is revoked.
+- **The records of an old lot such as `27/../A` can't be listed by its name.** The first release accepted
+  that name. The lot is still on the board, but its summary and its records get 400 `odd_path`. An
+  inspector can move them only if they know the run.
+
+### Tried on the built server, with nothing else found
+- 12,000 random reports, retries and corrections by three inspectors, with 12 kills. After each, the
+  status, the lots' yields and the rework list matched a new model that was written from NOTES.md.
+- 23 odd names of ovens. No oven's key reported for another, and each was revoked only under its own oven.
+- 4,680 lot names made of slashes, dots and `slots`. Each of the 2,975 that were accepted listed just its
+  own record at `/lots/:lot/slots`.
+- Counts such as `10.0`, `1e1` and 2^64 + 10. Bodies in chunks, in Latin-1, compressed, or with a byte order mark.
+- Reports of 1 MiB with names of 100 bytes and a new lot in each slot (0.4 s at worst).
+- Paging through a lot while moving its records out, across a restart, and through inspectors while removing them.
+- Inspectors' names that differ in case, and odd values of `ADMIN_NAME` and `ADMIN_PASSWORD`. With memory
+  full, a new admin could still be added and log in.
+- README.md's settings for a proxy, with forwarded headers sent by hand: other hosts, 130 boards at
+  different addresses, and one address guessing the admin's password.
+- 100 boards on a year's records (0.4 s at worst), and boards that hang up while a summary is worked out.
+  With a lot of 480,000 changing about 55 times a second, the slowest of 40 boards took 7 s, where README.md
+  measured 3.5 s. The slowest of 200 took 17 s.
+- Data from the first release, with kills during the upgrade. Going back one release and forward again,
+  which works until a record is corrected, and is then refused with nothing lost.
+- SIGTERM during a correction of 22,000 slots with 20 boards open, a disk limit that's reached and then
+  lifted, and a data folder behind a link.
+
+The wall still hasn't been tried in a real browser, since there's none here.
