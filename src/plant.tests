@@ -94,3 +94,10 @@ pub fn correct_several(by: TestClient, run: Str, body: Str) -> Reply {
 pub fn lot_names(page: Reply) -> List<Text> {
   List.filled_by(page.int_at("lots.size"), i => page.text_at("lots.{i}.lot"))
 }
+
+// `figures` is like "started=40 final_bp=null".
+pub fn expect_lot(lot: Str, figures: Str) {
+  summary = anonymous().get("/lots/{lot}")
+  names = figures.words().map(figure => copy figure.cut('=').0)
+  expect names.map(name => "{name}={summary.json_at(name)}").join(" ") == figures
+}

@@ -7,7 +7,8 @@ import server/scenarios { TestClient, anonymous, kill, start }
 import server/store
 import ./main
 import ./plant {
-  amendment, controller, correct_several, inspector, log_in, lot_names, report, slot, with_rebake,
+  amendment, controller, correct_several, expect_lot, inspector, log_in, lot_names, report, slot,
+  with_rebake,
 }
 import ./slots { SlotId }
 import ./state { Lot, LotIndexes, Oven }
@@ -104,13 +105,6 @@ test "an older correction of counts doesn't stop another inspector from marking 
       expect reply.int_at("slots.0.correction.reported.good") == 28
     },
   )
-}
-
-// `figures` is like "started=40 final_bp=null".
-fn expect_lot(lot: Str, figures: Str) {
-  summary = anonymous().get("/lots/{lot}")
-  names = figures.words().map(figure => copy figure.cut('=').0)
-  expect names.map(name => "{name}={summary.json_at(name)}").join(" ") == figures
 }
 
 fn with_rework() -> List<Text> { lot_names(anonymous().get("/lots?show=rework")) }

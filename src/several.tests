@@ -1,7 +1,8 @@
 // Correcting several slots of a run at once.
-import server/scenarios { TestClient }
+import server/scenarios { Reply, TestClient, kill, start }
 import ./plant {
-  amendment, controller, correct_several, inspector, log_in, report, slot, with_rebake, with_server,
+  amendment, controller, correct_several, expect_lot, inspector, log_in, report, slot, with_rebake,
+  with_server,
 }
 
 with scenarios
@@ -108,5 +109,54 @@ test "an inspector may change their own correction, or agree with another's" {
     own = correct_several(ann, "r1", `{"slots":[1,2],"lot":"C","rebake":false}`)
     expect own.text_at("slots.1.lot") == "C" and own.json_at("slots.1.rebake") == "false"
     expect correct_several(bo, "r1", `{"slots":[1,2],"lot":"C"}`).int_at("slots.0.version") == 4
+  })
+}
+
+fn expect_already_corrected(refusal: Reply, slot: Int) {
+  expect refusal.status() == 409 and refusal.text_at("error") == "already_corrected"
+  expect refusal.text_at("message").starts_with("slot {slot} ")
+}
+
+test "repeating a colleague's rebake isn't seeing it, and is a correction that they haven't seen" {
+  with_server(() => {
+    admin = log_in("admin")
+    (north, ann, bo) = (controller(admin, "north"), inspector(admin, "ann"), inspector(admin, "bo"))
+    _ = report(north, "d1", [slot(1, "P-1", 100, 90, 0, 10)])
+    _ = report(north, "d2", [slot(1, "P-1", 50, 50), slot(2, "P-1", 10, 10)])
+    second_slot = "/ovens/north/runs/d2/slots/2"
+    expect ann.put(second_slot, with_rebake(amendment(1, "P-1", 10, 10))).status() == 200
+    expect correct_several(bo, "d2", `{"slots": [1, 2], "rebake": true}`).status() == 200
+    expect_already_corrected(correct_several(bo, "d2", `{"slots": [1, 2], "rebake": false}`), 2)
+    expect_lot("P-1", "unmatched=50")
+    expect correct_several(bo, "d2", `{"slots": [1], "rebake": false}`).status() == 200
+    expect_lot("P-1", "started=150 waiting=0 final_bp=10000")
+
+    kill()
+    start([])
+    unmark = `{"slots": [2], "rebake": false}`
+    for sender in [bo, ann] {
+      expect_already_corrected(correct_several(sender, "d2", unmark), 2)
+    }
+
+    expect bo.put(second_slot, amendment(3, "P-1", 10, 10)).status() == 200
+    expect correct_several(bo, "d2", unmark).status() == 200
+    expect_lot("P-1", "started=160 waiting=10 final_bp=9375")
+  })
+}
+
+test "repeating a colleague's lot isn't seeing it, however often it's sent" {
+  with_server(() => {
+    admin = log_in("admin")
+    (north, ann, bo) = (controller(admin, "north"), inspector(admin, "ann"), inspector(admin, "bo"))
+    _ = report(north, "d3", [slot(1, "P-2", 10, 9, 1), slot(2, "P-2", 10, 9, 1)])
+    expect ann.put("/ovens/north/runs/d3/slots/2", amendment(1, "P-3", 10, 9, 1)).status() == 200
+    for _ in 0..2 {
+      expect correct_several(bo, "d3", `{"slots": [1, 2], "lot": "P-3"}`).status() == 200
+    }
+
+    expect_already_corrected(correct_several(bo, "d3", `{"slots": [1, 2], "lot": "P-4"}`), 2)
+    expect bo.get("/lots/P-4").status() == 404
+    expect correct_several(bo, "d3", `{"slots": [1], "lot": "P-4"}`).status() == 200
+    for lot in ["P-3", "P-4"] { expect_lot(lot, "started=10") }
   })
 }
