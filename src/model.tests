@@ -10,7 +10,7 @@ with scenarios
 
 type OvenName = north | south
 type LotName = a | b | c
-type Person = admin | ann
+type Person = admin | ann | bo
 type Few = Int where 0 <= it <= 1
 type Parts = Int where 0 <= it <= 7
 
@@ -67,10 +67,10 @@ data Past { by: Person, is_single: Bool, sets_lot: Bool, sets_rebake: Bool }
 
 data Record { counts: Counts, reported: Counts, version: Int = 1, history: List<Past> = [] }
 
-// Whether the last correction that `sets` a value is one that this person may not have seen.
+// Whether someone else's correction `sets` a value, since this person last corrected it singly.
 fn Record.has_unseen(self, person: Person, sets: fn(Past) -> Bool) -> Bool {
-  at = @history.find_last_where(sets) else return false
-  @history[at].by != person and not @history[at..].any(past => past.by == person and past.is_single)
+  last_seen = @history.find_last_where(past => past.by == person and past.is_single) else 0
+  @history[last_seen..].any(past => past.by != person and sets(past))
 }
 
 type Model {
@@ -399,7 +399,7 @@ fn Plant.expect_same(edit self, changes: Int) {
 fn play(steps: [Step]) -> List<Int> {
   admin = log_in("admin")
   var plant = Plant {
-    people: [admin, inspector(admin, "ann")],
+    people: [admin, inspector(admin, "ann"), inspector(admin, "bo")],
     ovens: OvenName.all.map(oven => controller(admin, oven.name)),
     events: open_events(),
   }
@@ -430,7 +430,7 @@ test "the server matches the model through retries, refusals and restarts" (step
 
 type Fix = singly(Person, Few, Counts) | together(Person, LotName?, Bool?)
 
-test "the server matches the model while two people correct one run" (fixes: [Fix; 12]) {
+test "the server matches the model while three people correct one run" (fixes: [Fix; 16]) {
   set_time_limit(120s)
   counts = Counts { lot: :a, good: 5, scrap: 1, rework: 1, uncounted: 0 }
   reported = Step.report(north_run(0, [Line { slot: 0, counts }, Line { slot: 1, counts }]))

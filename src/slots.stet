@@ -1,4 +1,6 @@
 // What is recorded about one slot of one oven run.
+part proofs/slots
+
 import json { Json }
 import ./names { Name }
 
@@ -126,13 +128,6 @@ pub fn SlotRecord.relabeled(self, by: Text, labels: Labels, now: Moment) -> Slot
   claim (result is none) == @is_overwritten_unseen(by, labels)
   claim if result is some(record) { record.is_relabeling_of(self, by, labels, now) }
 
-  // Only they have seen a value that they gave, and they learn nothing of one that they left out.
-  claim if result is some(record) {
-    record.known_to().lot == (if labels.lot is none { @known_to().lot } else { [by] })
-      and record.known_to().rebake
-        == (if labels.rebake is none { @known_to().rebake } else { [by] })
-  }
-
   (lot, rebake) = (labels.lot else @outcome.lot, labels.rebake else @outcome.rebake)
   known_to = @known_to()
   if lot != @outcome.lot and is_news_to(by, known_to.lot) { return none }
@@ -151,7 +146,8 @@ pub spec fn SlotRecord.is_overwritten_unseen(self, by: Text, labels: Labels) -> 
       and is_unseen(@known_to().rebake, by))
 }
 
-// It's `was` with the values given and the same counts, as one more correction.
+// It's `was` with the values given and the same counts, as one more correction. Nobody else has
+// seen a value that it gives, and nobody, not even its sender, has seen any more than before.
 pub spec fn SlotRecord.is_relabeling_of(
   self,
   was: SlotRecord,
@@ -171,28 +167,12 @@ pub spec fn SlotRecord.is_relabeling_of(
     and last.by == by
     and last.at == now
     and last.reported == was.reported()
-}
-
-// Whatever a correction changed is still there after someone else's correction of several slots.
-pub proof fn a_correction_is_not_undone(
-  was: SlotRecord,
-  corrected: SlotRecord,
-  first: Text,
-  second: Text,
-  amendment: Amendment,
-  first_labels: Labels,
-  second_labels: Labels,
-  now: Moment,
-  later: Moment,
-) {
-  require first != second
-  require corrected == was.amended(first, amendment, now)
-    or corrected == was.relabeled(first, first_labels, now)
-  claim if corrected.relabeled(second, second_labels, later) is some(last) {
-    (corrected.outcome.lot == was.outcome.lot or last.outcome.lot == corrected.outcome.lot)
-      and (corrected.outcome.rebake == was.outcome.rebake
-        or last.outcome.rebake == corrected.outcome.rebake)
-  }
+    and every name: Text {
+      is_unseen(@known_to().lot, name)
+          == (is_unseen(was.known_to().lot, name) or (labels.lot is not none and name != by))
+        and is_unseen(@known_to().rebake, name)
+          == (is_unseen(was.known_to().rebake, name) or (labels.rebake is not none and name != by))
+    }
 }
 
 fn is_news_to(by: Text, known_to: [Text]) -> Bool {

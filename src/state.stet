@@ -287,7 +287,8 @@ pub fn State.correct(
   claim @slots.differs_only_at(old @slots, id)
   claim if fails { identical(self, old self) }
   claim if succeeds and (old @slots).row(id) is some(earlier) {
-    result.outcome == amendment.applied_to(earlier.outcome)
+    result == earlier.amended(by.name, amendment, now)
+      and result.outcome == amendment.applied_to(earlier.outcome)
       and result.version == earlier.version + 1
       and result.reported_at == earlier.reported_at
       and result.correction is some(last)

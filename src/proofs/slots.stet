@@ -1,0 +1,48 @@
+// No series of corrections lets an inspector undo one that they haven't seen.
+part of slots
+
+type Change = singly(Amendment) | several(Labels)
+
+// One accepted correction of a record.
+data Step { was: SlotRecord, by: Text, change: Change, at: Moment, record: SlotRecord }
+
+spec fn Step.sets_lot(self) -> Bool {
+  @record.outcome.lot != @was.outcome.lot or (@change is :several(given) and given.lot is not none)
+}
+
+spec fn Step.sets_rebake(self) -> Bool {
+  @record.outcome.rebake != @was.outcome.rebake
+    or (@change is :several(given) and given.rebake is not none)
+}
+
+// After someone else's correction sets a value, an inspector who doesn't correct that record singly
+// never changes the value, whatever they or anyone else sends in between.
+pub proof fn a_correction_is_not_undone(steps: [Step], person: Text) {
+  require steps.size > 0 and steps[0].by != person
+  require every i in 1..steps.size { steps[i].was == steps[i - 1].record }
+  require every step in steps {
+    match step.change {
+      :singly(amendment) =>
+        step.by != person and step.record == step.was.amended(step.by, amendment, step.at)
+      :several(labels) => step.record == step.was.relabeled(step.by, labels, step.at)
+    }
+  }
+
+  claim every step in steps {
+    if step.by == person {
+      (not steps[0].sets_lot() or step.record.outcome.lot == step.was.outcome.lot)
+        and (not steps[0].sets_rebake() or step.record.outcome.rebake == step.was.outcome.rebake)
+    }
+  }
+
+  // That's because it stays unseen.
+  claim if steps[0].sets_lot() {
+    is_unseen(steps[steps.size - 1].record.known_to().lot, person)
+  }
+
+  claim if steps[0].sets_rebake() {
+    is_unseen(steps[steps.size - 1].record.known_to().rebake, person)
+  }
+
+  if steps.size > 1 { a_correction_is_not_undone(steps[..steps.size - 1], person) }
+}
