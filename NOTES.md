@@ -1,11 +1,5 @@
 # Notes
 
-## Open questions
-- **Should an inspector be able to correct several slots over a colleague's correction?** That request
-  has no `version`, so as the ticket words it, it could undo a correction that its sender never saw,
-  against rule 6. So it gets 409 if it would change a `lot` or `rebake` that someone else's correction
-  set, and that slot has to be corrected singly. If that's too slow, the request could take versions.
-
 ## Rules that must always hold
 1. In every slot record, good, scrap and rework together never exceed the number loaded.
 2. A lot's yield is its good parts over its loaded parts, across all its runs, in basis points
@@ -16,7 +10,7 @@
    includes or omits the lot because of it.
 5. Only an oven's own controller reports its slots, and only an inspector corrects them.
 6. A report or a correction that was acknowledged is never lost, or overwritten by someone who
-   hadn't seen it.
+   hadn't seen it, whatever series of requests they send.
 7. A new admin can remove every earlier one, and no earlier one can remove them.
 8. Once an admin's removal is acknowledged, their password and tokens never work again.
 9. A refused request saves nothing.
@@ -67,6 +61,8 @@
   that record singly. A single correction sets what it changes, and one of several slots sets what it
   gives. So corrected counts, the sender's own corrections and the same value again never stand in the
   way. Inspectors are told apart by name.
+- Repeating a colleague's value in a correction of several slots never counts as seeing theirs. After it,
+  neither of them can change that value with several slots until they've corrected the record singly.
 - In a record that was last corrected before several slots could be, whoever did that is taken to have
   set what differs from the report. If it was corrected more than once, they're taken to have set both.
 - In a correction of several slots, a null `lot`, a count, a `version` or a number that no slot could

@@ -50,6 +50,7 @@ are, and a slot that has no record gets the request 404.
 - **It won't overwrite a colleague's correction.** If it would change a `lot` or `rebake` that someone
   else's correction set, it gets 409 `already_corrected`, with the slot's number. Look at that record,
   and either leave it out or correct it singly, with its `version`. Corrected counts are no obstacle.
+  Sending a colleague's value again is accepted, but doesn't count as seeing their correction.
 - Each correction now saves who has seen it, so once any record has been corrected, a release from
   before this route won't start on the data.
 
@@ -158,10 +159,9 @@ gets 400, with a `field` that says where it is, such as `slots[2].lot` for a rep
   that record, and adds 1 to its version. It keeps the time of the report, and `rebake` unless it gives one.
 - A correction of several slots gives each listed record the values sent, keeps its counts and its report,
   and adds 1 to its version. It changes no other record.
-- A correction of several slots mustn't undo a colleague's `lot` or `rebake` unseen. **Only part of that
-  is proved:** its slots are accepted exactly when each is listed once, has a record, and would lose no
-  value that the record marks as unseen by the sender. That corrections save the right marks is only
-  tested, and [REVIEWS.md](REVIEWS.md) shows two requests that together undo a colleague's correction.
+- A correction of several slots never undoes a colleague's `lot` or `rebake` unseen. Once a correction has
+  set one, nobody else changes it until they correct that record singly, whatever corrections come between.
+  A request's slots are accepted exactly when each is listed once, has a record, and would lose no such value.
 - No route removes a record, loses what the controller reported, or changes a record without raising its
   version. Only someone with an account changes one, and it then has their name and the time.
 

@@ -50,13 +50,23 @@ pub Labels is Json { null_is_none = false }
 
 pub type Version = Int where it >= 1
 
-// For a record's lot and its rebake, the inspector whose correction last set it, and those who have
-// seen it since. Each is empty until a correction sets it.
+// For a record's lot and its rebake, the inspectors who have seen every correction that set it,
+// which may be nobody. Each is none until a correction sets it.
+pub data SeenBy { lot: List<Text>? = none, rebake: List<Text>? = none }
+
+// What older data has in place of a SeenBy. Each is empty until a correction sets it.
 pub data KnownTo { lot: List<Text> = [], rebake: List<Text> = [] }
 
 // The latest correction of a record. `reported` is what the controller sent, which is never counted
-// again, and is kept to recognize the controller's retries. `known_to` is none only in older data.
-pub data Correction { by: Text, at: Moment, reported: Outcome, known_to: KnownTo? = none }
+// again, and is kept to recognize the controller's retries. Only older data has no `seen_by`, and
+// only older data has a `known_to`.
+pub data Correction {
+  by: Text,
+  at: Moment,
+  reported: Outcome,
+  known_to: KnownTo? = none,
+  seen_by: SeenBy? = none,
+}
 
 // `version` goes up with each correction.
 pub data SlotRecord {
@@ -73,22 +83,28 @@ pub fn SlotRecord.reported(self) -> Outcome {
   @correction?.reported else @outcome
 }
 
-pub fn SlotRecord.known_to(self) -> KnownTo {
-  last = @correction else return KnownTo {}
-  if last.known_to is some(known_to) { return known_to }
+pub fn SlotRecord.seen_by(self) -> SeenBy {
+  last = @correction else return SeenBy {}
+  if last.seen_by is some(seen_by) { return seen_by }
+  if last.known_to is some(KnownTo { lot, rebake }) {
+    return SeenBy {
+      lot: if lot.is_empty() { none } else { lot },
+      rebake: if rebake.is_empty() { none } else { rebake },
+    }
+  }
 
-  // In older data, the last inspector saw the whole record. If there were others before them, a
-  // value that matches the report may have been changed and put back.
+  // In the oldest data, the last inspector saw the whole record. If there were others before them,
+  // a value that matches the report may have been changed and put back.
   had_others = @version > 2
-  KnownTo {
-    lot: if had_others or @outcome.lot != last.reported.lot { [last.by] } else { [] },
-    rebake: if had_others or @outcome.rebake != last.reported.rebake { [last.by] } else { [] },
+  SeenBy {
+    lot: if had_others or @outcome.lot != last.reported.lot { [last.by] } else { none },
+    rebake: if had_others or @outcome.rebake != last.reported.rebake { [last.by] } else { none },
   }
 }
 
 // A correction set the value, and this inspector isn't known to have seen that.
-spec fn is_unseen(known_to: [Text], name: Text) -> Bool {
-  known_to.size > 0 and every other in known_to { other != name }
+spec fn is_unseen(seen_by: List<Text>?, name: Text) -> Bool {
+  seen_by is some(inspectors) and every other in inspectors { other != name }
 }
 
 // The record after a correction by someone who has seen it.
@@ -96,29 +112,26 @@ pub fn SlotRecord.amended(self, by: Text, amendment: Amendment, now: Moment) -> 
   // They've now seen both values. Nobody else has seen one that they changed, or any more than
   // before.
   claim every name: Text {
-    is_unseen(result.known_to().lot, name)
-      == (name != by and (result.outcome.lot != @outcome.lot or is_unseen(@known_to().lot, name)))
+    is_unseen(result.seen_by().lot, name)
+      == (name != by and (result.outcome.lot != @outcome.lot or is_unseen(@seen_by().lot, name)))
   }
 
   claim every name: Text {
-    is_unseen(result.known_to().rebake, name)
+    is_unseen(result.seen_by().rebake, name)
       == (name != by
-        and (result.outcome.rebake != @outcome.rebake or is_unseen(@known_to().rebake, name)))
+        and (result.outcome.rebake != @outcome.rebake or is_unseen(@seen_by().rebake, name)))
   }
 
-  (outcome, known_to) = (amendment.applied_to(@outcome), @known_to())
-  @corrected(by, outcome, now, KnownTo {
-    lot: if outcome.lot != @outcome.lot { [by] } else { also_seen_by(known_to.lot, by) },
-    rebake: if outcome.rebake != @outcome.rebake {
-      [by]
-    } else {
-      also_seen_by(known_to.rebake, by)
-    },
+  (outcome, seen_by) = (amendment.applied_to(@outcome), @seen_by())
+  @corrected(by, outcome, now, SeenBy {
+    lot: if outcome.lot != @outcome.lot { [by] } else { also_seen_by(seen_by.lot, by) },
+    rebake: if outcome.rebake != @outcome.rebake { [by] } else { also_seen_by(seen_by.rebake, by) },
   })
 }
 
-fn also_seen_by(take inspectors: List<Text>, by: Text) -> List<Text> {
-  if not inspectors.is_empty() { inspectors.push_unique(by) }
+fn also_seen_by(take seen_by: List<Text>?, by: Text) -> List<Text>? {
+  var inspectors = try seen_by
+  inspectors.push_unique(by)
   inspectors
 }
 
@@ -129,21 +142,27 @@ pub fn SlotRecord.relabeled(self, by: Text, labels: Labels, now: Moment) -> Slot
   claim if result is some(record) { record.is_relabeling_of(self, by, labels, now) }
 
   (lot, rebake) = (labels.lot else @outcome.lot, labels.rebake else @outcome.rebake)
-  known_to = @known_to()
-  if lot != @outcome.lot and is_news_to(by, known_to.lot) { return none }
-  if rebake != @outcome.rebake and is_news_to(by, known_to.rebake) { return none }
+  seen_by = @seen_by()
+  if lot != @outcome.lot and is_news_to(by, seen_by.lot) { return none }
+  if rebake != @outcome.rebake and is_news_to(by, seen_by.rebake) { return none }
 
-  @corrected(by, Outcome { ..@outcome, lot, rebake }, now, KnownTo {
-    lot: if labels.lot is none { known_to.lot } else { [by] },
-    rebake: if labels.rebake is none { known_to.rebake } else { [by] },
+  @corrected(by, Outcome { ..@outcome, lot, rebake }, now, SeenBy {
+    lot: if labels.lot is none { seen_by.lot } else { given_by(seen_by.lot, by) },
+    rebake: if labels.rebake is none { seen_by.rebake } else { given_by(seen_by.rebake, by) },
   })
 }
 
+// An inspector who repeats a value that they haven't seen still hasn't seen it, and nobody else has
+// seen their correction.
+fn given_by(seen_by: List<Text>?, by: Text) -> List<Text> {
+  if is_news_to(by, seen_by) { [] } else { [by] }
+}
+
 pub spec fn SlotRecord.is_overwritten_unseen(self, by: Text, labels: Labels) -> Bool {
-  (labels.lot is some(lot) and lot != @outcome.lot and is_unseen(@known_to().lot, by))
+  (labels.lot is some(lot) and lot != @outcome.lot and is_unseen(@seen_by().lot, by))
     or (labels.rebake is some(rebake)
       and rebake != @outcome.rebake
-      and is_unseen(@known_to().rebake, by))
+      and is_unseen(@seen_by().rebake, by))
 }
 
 // It's `was` with the values given and the same counts, as one more correction. Nobody else has
@@ -168,15 +187,15 @@ pub spec fn SlotRecord.is_relabeling_of(
     and last.at == now
     and last.reported == was.reported()
     and every name: Text {
-      is_unseen(@known_to().lot, name)
-          == (is_unseen(was.known_to().lot, name) or (labels.lot is not none and name != by))
-        and is_unseen(@known_to().rebake, name)
-          == (is_unseen(was.known_to().rebake, name) or (labels.rebake is not none and name != by))
+      is_unseen(@seen_by().lot, name)
+          == (is_unseen(was.seen_by().lot, name) or (labels.lot is not none and name != by))
+        and is_unseen(@seen_by().rebake, name)
+          == (is_unseen(was.seen_by().rebake, name) or (labels.rebake is not none and name != by))
     }
 }
 
-fn is_news_to(by: Text, known_to: [Text]) -> Bool {
-  not known_to.is_empty() and not known_to.has(by)
+fn is_news_to(by: Text, seen_by: List<Text>?) -> Bool {
+  seen_by is some(inspectors) and not inspectors.has(by)
 }
 
 fn SlotRecord.corrected(
@@ -184,8 +203,8 @@ fn SlotRecord.corrected(
   by: Text,
   outcome: Outcome,
   now: Moment,
-  known_to: KnownTo,
+  seen_by: SeenBy,
 ) -> SlotRecord {
-  correction = Correction { by, at: now, reported: @reported(), known_to }
+  correction = Correction { by, at: now, reported: @reported(), seen_by }
   SlotRecord { ..self, outcome, version: @version + 1, correction }
 }

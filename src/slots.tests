@@ -9,15 +9,15 @@ fn SlotRecord.put(self, by: Text, lot: Name, rebake: Bool? = none) -> SlotRecord
 }
 
 test "a record knows who set its lot and its rebake, and who has seen them since" {
-  expect as_reported().known_to() == KnownTo {}
+  expect as_reported().seen_by() == SeenBy {}
   recounted = as_reported().put("ann", "A", false).put("bo", "A")
-  expect recounted.known_to() == KnownTo {}
+  expect recounted.seen_by() == SeenBy {}
 
   moved = recounted.put("bo", "B")
-  expect moved.known_to() == KnownTo { lot: ["bo"] }
+  expect moved.seen_by() == SeenBy { lot: ["bo"] }
   marked = moved.put("ann", "B", true).put("ann", "B")
-  expect marked.known_to() == KnownTo { lot: ["bo", "ann"], rebake: ["ann"] }
-  expect marked.put("cy", "A", false).known_to() == KnownTo { lot: ["cy"], rebake: ["cy"] }
+  expect marked.seen_by() == SeenBy { lot: ["bo", "ann"], rebake: ["ann"] }
+  expect marked.put("cy", "A", false).seen_by() == SeenBy { lot: ["cy"], rebake: ["cy"] }
 }
 
 fn from_older_data(outcome: Outcome, version: Version) -> SlotRecord {
@@ -25,11 +25,18 @@ fn from_older_data(outcome: Outcome, version: Version) -> SlotRecord {
   SlotRecord { ..as_reported(), outcome, version, correction }
 }
 
-test "in older data, the last inspector set whatever may have been corrected" {
-  expect from_older_data(Outcome { ..first_report, good: 5 }, 2).known_to() == KnownTo {}
-  expect from_older_data(Outcome { ..first_report, lot: "B" }, 2).known_to()
-    == KnownTo { lot: ["bo"] }
-  expect from_older_data(Outcome { ..first_report, rebake: true }, 2).known_to()
-    == KnownTo { rebake: ["bo"] }
-  expect from_older_data(first_report, 3).known_to() == KnownTo { lot: ["bo"], rebake: ["bo"] }
+test "in the oldest data, the last inspector set whatever may have been corrected" {
+  expect from_older_data(Outcome { ..first_report, good: 5 }, 2).seen_by() == SeenBy {}
+  expect from_older_data(Outcome { ..first_report, lot: "B" }, 2).seen_by()
+    == SeenBy { lot: ["bo"] }
+  expect from_older_data(Outcome { ..first_report, rebake: true }, 2).seen_by()
+    == SeenBy { rebake: ["bo"] }
+  expect from_older_data(first_report, 3).seen_by() == SeenBy { lot: ["bo"], rebake: ["bo"] }
+}
+
+test "in older data, a value that was known to nobody hadn't been set" {
+  known_to = KnownTo { rebake: ["ann", "bo"] }
+  correction = Correction { by: "bo", at: Moment.epoch(), reported: first_report, known_to }
+  record = SlotRecord { ..as_reported(), version: 3, correction }
+  expect record.seen_by() == SeenBy { rebake: ["ann", "bo"] }
 }

@@ -22,9 +22,11 @@ pub proof fn a_correction_is_not_undone(steps: [Step], person: Text) {
   require every i in 1..steps.size { steps[i].was == steps[i - 1].record }
   require every step in steps {
     match step.change {
-      :singly(amendment) =>
-        step.by != person and step.record == step.was.amended(step.by, amendment, step.at)
-      :several(labels) => step.record == step.was.relabeled(step.by, labels, step.at)
+      :singly(amendment) => step.by != person
+        and step.was.amended(step.by, amendment, step.at) returns _
+        and step.record == step.was.amended(step.by, amendment, step.at)
+      :several(labels) => step.was.relabeled(step.by, labels, step.at) returns _
+        and step.record == step.was.relabeled(step.by, labels, step.at)
     }
   }
 
@@ -37,11 +39,11 @@ pub proof fn a_correction_is_not_undone(steps: [Step], person: Text) {
 
   // That's because it stays unseen.
   claim if steps[0].sets_lot() {
-    is_unseen(steps[steps.size - 1].record.known_to().lot, person)
+    is_unseen(steps[steps.size - 1].record.seen_by().lot, person)
   }
 
   claim if steps[0].sets_rebake() {
-    is_unseen(steps[steps.size - 1].record.known_to().rebake, person)
+    is_unseen(steps[steps.size - 1].record.seen_by().rebake, person)
   }
 
   if steps.size > 1 { a_correction_is_not_undone(steps[..steps.size - 1], person) }
