@@ -24,6 +24,18 @@ pub fn inspector(admin: TestClient, name: Str) -> TestClient {
   log_in(name)
 }
 
+// Removes an inspector, and adds another with the same name.
+pub fn namesake(admin: TestClient, name: Str) -> TestClient {
+  listed = admin.get("/inspectors")
+  for i in 0..listed.int_at("inspectors.size") {
+    if listed.text_at("inspectors.{i}.name") == name {
+      expect admin.delete("/inspectors/" + listed.text_at("inspectors.{i}.id")).status() == 204
+    }
+  }
+
+  inspector(admin, name)
+}
+
 pub fn new_key(admin: TestClient, oven: Str) -> Reply {
   admin.post("/ovens/{oven}/keys", json.object().put("password", "{admin.name} password").finish())
 }

@@ -1,8 +1,8 @@
 // Correcting several slots of a run at once.
 import server/scenarios { Reply, TestClient, kill, start }
 import ./plant {
-  amendment, controller, correct_several, expect_lot, inspector, log_in, report, slot, with_rebake,
-  with_server,
+  amendment, controller, correct_several, expect_lot, inspector, log_in, namesake, report, slot,
+  with_rebake, with_server,
 }
 
 with scenarios
@@ -158,5 +158,23 @@ test "repeating a colleague's lot isn't seeing it, however often it's sent" {
     expect bo.get("/lots/P-4").status() == 404
     expect correct_several(bo, "d3", `{"slots": [1], "lot": "P-4"}`).status() == 200
     for lot in ["P-3", "P-4"] { expect_lot(lot, "started=10") }
+  })
+}
+
+test "a new inspector hasn't seen the corrections of an earlier one with the same name" {
+  with_server(() => {
+    admin = log_in("admin")
+    _ = report(controller(admin, "north"), "d5", [slot(1, "P-6", 10, 10)])
+    (records, first_ann) = ("/ovens/north/runs/d5/slots", inspector(admin, "ann"))
+    expect first_ann.put("{records}/1", amendment(1, "P-7", 10, 10)).status() == 200
+
+    ann = namesake(admin, "ann")
+    expect_already_corrected(correct_several(ann, "d5", `{"slots": [1], "lot": "P-8"}`), 1)
+    saved = ann.get(records)
+    expect saved.text_at("slots.0.lot") == "P-7" and saved.int_at("slots.0.version") == 2
+    expect saved.text_at("slots.0.correction.by") == "ann"
+
+    expect ann.put("{records}/1", amendment(2, "P-8", 10, 10)).status() == 200
+    expect correct_several(ann, "d5", `{"slots": [1], "lot": "P-9"}`).status() == 200
   })
 }
