@@ -3,7 +3,7 @@
 import json
 import server/scenarios { OpenStream, Reply, TestClient, anonymous, kill, power_loss, start }
 import ./plant {
-  amendment, controller, inspector, log_in, lot_names, slot, with_rebake, with_server,
+  amendment, controller, inspector, log_in, lot_names, namesake, slot, with_rebake, with_server,
 }
 
 with scenarios
@@ -60,10 +60,12 @@ type Step =
   | correct_with_key(Place, Counts)
   | correct_several(Person, Several)
   | correct_run(Person, Parts, LotName?, Bool?)  // Lists all the records of some record's run.
-  | restart(Bool)                                // True if the power is lost.
+  | replace_ann  // Removes her, and adds another inspector with her name.
+  | restart(Bool)  // True if the power is lost.
 
 // One of a record's corrections. Only a single one shows that its sender had seen the record.
-data Past { by: Person, is_single: Bool, sets_lot: Bool, sets_rebake: Bool }
+// `by` is none once its sender has been removed.
+data Past { by: Person?, name: Text, is_single: Bool, sets_lot: Bool, sets_rebake: Bool }
 
 data Record { counts: Counts, reported: Counts, version: Int = 1, history: List<Past> = [] }
 
@@ -118,6 +120,7 @@ fn Model.correct(edit self, by: Person, place: Place, version: Int, counts: Coun
   amended = counts.or_rebake(was.counts.rebake)
   past = Past {
     by,
+    name: by.name,
     is_single: true,
     sets_lot: amended.lot != was.counts.lot,
     sets_rebake: amended.rebake != was.counts.rebake,
@@ -150,6 +153,7 @@ fn Model.correct_several(edit self, by: Person, sent: Several) -> Int {
 
     past = Past {
       by,
+      name: by.name,
       is_single: false,
       sets_lot: sent.lot is not none,
       sets_rebake: sent.rebake is not none,
@@ -168,6 +172,14 @@ fn Model.correct_several(edit self, by: Person, sent: Several) -> Int {
   @records = records
   @note_change(lots)
   200
+}
+
+fn Model.remove(edit self, person: Person) {
+  for _, edit record in @records {
+    for edit past in record.history {
+      if past.by == person { past.by = none }
+    }
+  }
 }
 
 fn Model.version_at(self, place: Place) -> Int { @records.get(place)?.version else 1 }
@@ -274,6 +286,11 @@ fn Plant.take_step(edit self, step: Step) -> Int {
       slots = places.filter(at => at.oven == oven and at.run == run).map(at => at.slot)
       @correct_several(by, Several { oven, run, slots, lot, rebake })
     }
+    :replace_ann => {
+      @people[Int(Person.ann)] = namesake(@people[Int(Person.admin)], "ann")
+      @model.remove(:ann)
+      0
+    }
     :restart(loses_power) => {
       @events.close()
       if loses_power { power_loss() } else { kill() }
@@ -337,7 +354,7 @@ fn Plant.expect_records(self, lot: LotName, records: Map<Place, Record>) {
     )
 
     if record.history.last() is some(past) {
-      expect listed.text_at("slots.{i}.correction.by") == past.by.name
+      expect listed.text_at("slots.{i}.correction.by") == past.name
       expect listed.json_at("slots.{i}.correction.reported") == "\{{counts_json(record.reported)}}"
     } else {
       expect listed.json_at("slots.{i}.correction") == "null"
@@ -428,15 +445,16 @@ test "the server matches the model through retries, refusals and restarts" (step
   with_server(() => { _ = play(steps) })
 }
 
-type Fix = singly(Person, Few, Counts) | together(Person, LotName?, Bool?)
+type Fix = singly(Person, Few, Counts) | together(Person, LotName?, Bool?) | new_ann
 
-test "the server matches the model while three people correct one run" (fixes: [Fix; 16]) {
+test "the server matches the model while three people correct one run" (fixes: [Fix; 20]) {
   set_time_limit(120s)
   counts = Counts { lot: :a, good: 5, scrap: 1, rework: 1, uncounted: 0 }
   reported = Step.report(north_run(0, [Line { slot: 0, counts }, Line { slot: 1, counts }]))
   steps = fixes.map(fix => match fix {
     :singly(by, slot, drawn) => Step.correct(by, Place { oven: :north, run: 0, slot }, 0, drawn)
     :together(by, lot, rebake) => Step.correct_run(by, 0, lot, rebake)
+    :new_ann => Step.replace_ann
   })
 
   with_server(() => { _ = play([reported] + steps) })
@@ -484,6 +502,9 @@ test "the server matches the model for each outcome that a step can have" {
     (:correct_run(:admin, 0, none, true), 409),
     (:correct_several(:admin, Several { ..both, slots: [1], rebake: true }), 200),
     (:correct_run(:ann, 0, :a, none), 409),
+    (:correct_run(:ann, 2, :b, none), 200),
+    (:replace_ann, 0),
+    (:correct_run(:ann, 2, :c, none), 409),
   ]
 
   with_server(() => {
