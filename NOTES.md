@@ -60,11 +60,13 @@
   change a `lot` or `rebake` that someone else's correction set, unless the sender has since corrected
   that record singly. A single correction sets what it changes, and one of several slots sets what it
   gives. So corrected counts, the sender's own corrections and the same value again never stand in the
-  way. Inspectors are told apart by name.
+  way. A new account is always someone new, even with an earlier one's name.
 - Repeating a colleague's value in a correction of several slots never counts as seeing theirs. After it,
   neither of them can change that value with several slots until they've corrected the record singly.
 - In a record that was last corrected before several slots could be, whoever did that is taken to have
   set what differs from the report. If it was corrected more than once, they're taken to have set both.
+- Older data has only the names of those who saw a correction, and whoever has such a name now is taken
+  to have seen it. Any later correction that sets the value is protected in full.
 - In a correction of several slots, a null `lot`, a count, a `version` or a number that no slot could
   have gets 400. A missing record's 404 comes before a 409, and names the lowest such slot.
 - A correction of several slots may have 128 KiB, which is enough to list any one report's slots.
@@ -85,7 +87,8 @@
 - The inspectors and oven keys that a removed admin added go on working.
 - If `ADMIN_NAME` is already an admin and `ADMIN_PASSWORD` is set, the start logs one line, which says
   that it isn't applied and how to replace an admin. It never shows a password.
-- An inspector who forgets their password is removed and added again.
+- An inspector who forgets their password is removed and added again, and is then someone new, who
+  hasn't seen their earlier corrections.
 - A summary's `computed_at` says when it was worked out. A restart, or a cache that's out of room,
   has it worked out again with the same figures.
 - A lot that changes moves to the first page, so someone who is paging through the lots can miss it.

@@ -51,8 +51,12 @@ are, and a slot that has no record gets the request 404.
   else's correction set, it gets 409 `already_corrected`, with the slot's number. Look at that record,
   and either leave it out or correct it singly, with its `version`. Corrected counts are no obstacle.
   Sending a colleague's value again is accepted, but doesn't count as seeing their correction.
-- Each correction now saves who has seen it, so once any record has been corrected, a release from
-  before this route won't start on the data.
+- **Older corrections have less protection.** Earlier releases saved only the names of those who had seen
+  one, and counted anyone who had repeated its value. So such an inspector, or a new account with one of
+  those names, can still overwrite it unseen. Whatever a correction sets from this release on is protected
+  in full, even in an old record, and a new account is always someone new.
+- Each correction now saves which accounts have seen it, so once any record has been corrected, an earlier
+  release won't start on the data.
 
 The longest request, of over 23,000 slots, took about 2 s, and other writes wait for it.
 

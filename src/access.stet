@@ -34,13 +34,17 @@ pub fn controller(tx: Tx, caller: http.SignedIn<Text>, oven: Name) -> Controller
   Controller { oven }
 }
 
+// Someone who has an account. A later account may have the same name, but never the same id.
+pub data Person { id: Text, name: Text }
+
 // The caller is a person, and not a key. Everyone who has an account may inspect, even an admin.
-pub check Inspector { pub readonly name: Text }
+pub check Inspector { pub readonly person: Person }
 
 pub fn inspector(tx: Tx) -> Inspector {
   claim succeeds == (tx.members.get(tx.user_id) is not none)
-  claim if succeeds { result.name == tx.members.get(tx.user_id)?.name }
+  claim if succeeds { result.person.id == tx.user_id }
+  claim if succeeds { result.person.name == tx.members.get(tx.user_id)?.name }
 
   member = tx.members.get(tx.user_id) else fail error.forbidden()
-  Inspector { name: member.name }
+  Inspector { person: Person { id: tx.user_id, name: member.name } }
 }

@@ -188,14 +188,14 @@ fn relabel_slots(
   claim succeeds
     == (numbers.all_distinct(slot => slot) and every slot in numbers {
       (old state.slots).row((oven, run, slot)) is some(was)
-        and not was.is_overwritten_unseen(by.name, labels)
+        and not was.is_overwritten_unseen(by.person, labels)
     })
 
   claim if succeeds {
     every slot in numbers {
       (old state.slots).row((oven, run, slot)) is some(was)
         and state.slots.row((oven, run, slot)) is some(record)
-        and record.is_relabeling_of(was, by.name, labels, now)
+        and record.is_relabeling_of(was, by.person, labels, now)
     }
   }
 
@@ -222,9 +222,9 @@ fn relabel_slots(
 
     invariant every i in 0..done {
       (old state.slots).row((oven, run, numbers[i])) is some(was)
-        and not was.is_overwritten_unseen(by.name, labels)
+        and not was.is_overwritten_unseen(by.person, labels)
         and state.slots.row((oven, run, numbers[i])) is some(record)
-        and record.is_relabeling_of(was, by.name, labels, now)
+        and record.is_relabeling_of(was, by.person, labels, now)
     }
 
     spec earlier = state

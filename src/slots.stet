@@ -2,6 +2,7 @@
 part proofs/slots
 
 import json { Json }
+import ./access { Person }
 import ./names { Name }
 
 pub type Count = Int where 0 <= it <= 1_000_000_000
@@ -50,11 +51,15 @@ pub Labels is Json { null_is_none = false }
 
 pub type Version = Int where it >= 1
 
+// An inspector who has seen a correction. Older data has only a name, which stands for whoever has
+// that name now.
+pub type Witness = account(id: Text) | named(Text)
+
 // For a record's lot and its rebake, the inspectors who have seen every correction that set it,
 // which may be nobody. Each is none until a correction sets it.
-pub data SeenBy { lot: List<Text>? = none, rebake: List<Text>? = none }
+pub data SeenBy { lot: List<Witness>? = none, rebake: List<Witness>? = none }
 
-// What older data has in place of a SeenBy. Each is empty until a correction sets it.
+// What older data has in place of a SeenBy. Each list of names is empty until a correction sets it.
 pub data KnownTo { lot: List<Text> = [], rebake: List<Text> = [] }
 
 // The latest correction of a record. `reported` is what the controller sent, which is never counted
@@ -86,58 +91,72 @@ pub fn SlotRecord.reported(self) -> Outcome {
 pub fn SlotRecord.seen_by(self) -> SeenBy {
   last = @correction else return SeenBy {}
   if last.seen_by is some(seen_by) { return seen_by }
-  if last.known_to is some(KnownTo { lot, rebake }) {
-    return SeenBy {
-      lot: if lot.is_empty() { none } else { lot },
-      rebake: if rebake.is_empty() { none } else { rebake },
-    }
-  }
 
   // In the oldest data, the last inspector saw the whole record. If there were others before them,
   // a value that matches the report may have been changed and put back.
   had_others = @version > 2
-  SeenBy {
-    lot: if had_others or @outcome.lot != last.reported.lot { [last.by] } else { none },
-    rebake: if had_others or @outcome.rebake != last.reported.rebake { [last.by] } else { none },
+  known_to = last.known_to else KnownTo {
+    lot: if had_others or @outcome.lot != last.reported.lot { [last.by] } else { [] },
+    rebake: if had_others or @outcome.rebake != last.reported.rebake { [last.by] } else { [] },
   }
+
+  SeenBy { lot: by_name(known_to.lot), rebake: by_name(known_to.rebake) }
+}
+
+fn by_name(names: [Text]) -> List<Witness>? {
+  if names.is_empty() { none } else { names.map(name => Witness.named(name)) }
 }
 
 // A correction set the value, and this inspector isn't known to have seen that.
-spec fn is_unseen(seen_by: List<Text>?, name: Text) -> Bool {
-  seen_by is some(inspectors) and every other in inspectors { other != name }
+spec fn is_unseen(seen_by: List<Witness>?, person: Person) -> Bool {
+  seen_by is some(witnesses) and every witness in witnesses {
+    match witness {
+      :account(id) => id != person.id
+      :named(name) => name != person.name
+    }
+  }
 }
 
 // The record after a correction by someone who has seen it.
-pub fn SlotRecord.amended(self, by: Text, amendment: Amendment, now: Moment) -> SlotRecord {
+pub fn SlotRecord.amended(self, by: Person, amendment: Amendment, now: Moment) -> SlotRecord {
   // They've now seen both values. Nobody else has seen one that they changed, or any more than
   // before.
-  claim every name: Text {
-    is_unseen(result.seen_by().lot, name)
-      == (name != by and (result.outcome.lot != @outcome.lot or is_unseen(@seen_by().lot, name)))
+  claim every person: Person {
+    is_unseen(result.seen_by().lot, person)
+      == (person.id != by.id
+        and (result.outcome.lot != @outcome.lot or is_unseen(@seen_by().lot, person)))
   }
 
-  claim every name: Text {
-    is_unseen(result.seen_by().rebake, name)
-      == (name != by
-        and (result.outcome.rebake != @outcome.rebake or is_unseen(@seen_by().rebake, name)))
+  claim every person: Person {
+    is_unseen(result.seen_by().rebake, person)
+      == (person.id != by.id
+        and (result.outcome.rebake != @outcome.rebake or is_unseen(@seen_by().rebake, person)))
   }
 
   (outcome, seen_by) = (amendment.applied_to(@outcome), @seen_by())
   @corrected(by, outcome, now, SeenBy {
-    lot: if outcome.lot != @outcome.lot { [by] } else { also_seen_by(seen_by.lot, by) },
-    rebake: if outcome.rebake != @outcome.rebake { [by] } else { also_seen_by(seen_by.rebake, by) },
+    lot: if outcome.lot != @outcome.lot {
+      [:account(by.id)]
+    } else {
+      also_seen_by(seen_by.lot, by)
+    },
+    rebake: if outcome.rebake != @outcome.rebake {
+      [:account(by.id)]
+    } else {
+      also_seen_by(seen_by.rebake, by)
+    },
   })
 }
 
-fn also_seen_by(take seen_by: List<Text>?, by: Text) -> List<Text>? {
-  var inspectors = try seen_by
-  inspectors.push_unique(by)
-  inspectors
+fn also_seen_by(take seen_by: List<Witness>?, by: Person) -> List<Witness>? {
+  var witnesses = try seen_by
+  witnesses.push_unique(:account(by.id))
+  witnesses
 }
 
 // The record after a correction by someone who may not have seen it. Returns none if that would
 // undo another's correction that they aren't known to have seen.
-pub fn SlotRecord.relabeled(self, by: Text, labels: Labels, now: Moment) -> SlotRecord? {
+pub fn SlotRecord.relabeled(self, by: Person, labels: Labels, now: Moment) -> SlotRecord? {
   claim (result is none) == @is_overwritten_unseen(by, labels)
   claim if result is some(record) { record.is_relabeling_of(self, by, labels, now) }
 
@@ -154,11 +173,11 @@ pub fn SlotRecord.relabeled(self, by: Text, labels: Labels, now: Moment) -> Slot
 
 // An inspector who repeats a value that they haven't seen still hasn't seen it, and nobody else has
 // seen their correction.
-fn given_by(seen_by: List<Text>?, by: Text) -> List<Text> {
-  if is_news_to(by, seen_by) { [] } else { [by] }
+fn given_by(seen_by: List<Witness>?, by: Person) -> List<Witness> {
+  if is_news_to(by, seen_by) { [] } else { [:account(by.id)] }
 }
 
-pub spec fn SlotRecord.is_overwritten_unseen(self, by: Text, labels: Labels) -> Bool {
+pub spec fn SlotRecord.is_overwritten_unseen(self, by: Person, labels: Labels) -> Bool {
   (labels.lot is some(lot) and lot != @outcome.lot and is_unseen(@seen_by().lot, by))
     or (labels.rebake is some(rebake)
       and rebake != @outcome.rebake
@@ -170,7 +189,7 @@ pub spec fn SlotRecord.is_overwritten_unseen(self, by: Text, labels: Labels) -> 
 pub spec fn SlotRecord.is_relabeling_of(
   self,
   was: SlotRecord,
-  by: Text,
+  by: Person,
   labels: Labels,
   now: Moment,
 ) -> Bool {
@@ -183,28 +202,33 @@ pub spec fn SlotRecord.is_relabeling_of(
     and @version == was.version + 1
     and @reported_at == was.reported_at
     and @correction is some(last)
-    and last.by == by
+    and last.by == by.name
     and last.at == now
     and last.reported == was.reported()
-    and every name: Text {
-      is_unseen(@seen_by().lot, name)
-          == (is_unseen(was.seen_by().lot, name) or (labels.lot is not none and name != by))
-        and is_unseen(@seen_by().rebake, name)
-          == (is_unseen(was.seen_by().rebake, name) or (labels.rebake is not none and name != by))
+    and every person: Person {
+      is_other = person.id != by.id
+      if is_other or person == by {
+        is_unseen(@seen_by().lot, person)
+            == (is_unseen(was.seen_by().lot, person) or (is_other and labels.lot is not none))
+          and is_unseen(@seen_by().rebake, person)
+            == (is_unseen(was.seen_by().rebake, person) or (is_other and labels.rebake is not none))
+      }
     }
 }
 
-fn is_news_to(by: Text, seen_by: List<Text>?) -> Bool {
-  seen_by is some(inspectors) and not inspectors.has(by)
+fn is_news_to(by: Person, seen_by: List<Witness>?) -> Bool {
+  seen_by is some(witnesses)
+    and not witnesses.has(:account(by.id))
+    and not witnesses.has(:named(by.name))
 }
 
 fn SlotRecord.corrected(
   self,
-  by: Text,
+  by: Person,
   outcome: Outcome,
   now: Moment,
   seen_by: SeenBy,
 ) -> SlotRecord {
-  correction = Correction { by, at: now, reported: @reported(), seen_by }
+  correction = Correction { by: by.name, at: now, reported: @reported(), seen_by }
   SlotRecord { ..self, outcome, version: @version + 1, correction }
 }

@@ -5,7 +5,11 @@ fn as_reported() -> SlotRecord {
 }
 
 fn SlotRecord.put(self, by: Text, lot: Name, rebake: Bool? = none) -> SlotRecord {
-  @amended(by, Amendment { lot, loaded: 10, good: 5, scrap: 5, rework: 0, rebake }, Moment.epoch())
+  @amended(
+    Person { id: by, name: "{by}'s name" },
+    Amendment { lot, loaded: 10, good: 5, scrap: 5, rework: 0, rebake },
+    Moment.epoch(),
+  )
 }
 
 test "a record knows who set its lot and its rebake, and who has seen them since" {
@@ -14,10 +18,12 @@ test "a record knows who set its lot and its rebake, and who has seen them since
   expect recounted.seen_by() == SeenBy {}
 
   moved = recounted.put("bo", "B")
-  expect moved.seen_by() == SeenBy { lot: ["bo"] }
+  expect moved.seen_by() == SeenBy { lot: [:account("bo")] }
   marked = moved.put("ann", "B", true).put("ann", "B")
-  expect marked.seen_by() == SeenBy { lot: ["bo", "ann"], rebake: ["ann"] }
-  expect marked.put("cy", "A", false).seen_by() == SeenBy { lot: ["cy"], rebake: ["cy"] }
+  expect marked.seen_by()
+    == SeenBy { lot: [:account("bo"), :account("ann")], rebake: [:account("ann")] }
+  expect marked.put("cy", "A", false).seen_by()
+    == SeenBy { lot: [:account("cy")], rebake: [:account("cy")] }
 }
 
 fn from_older_data(outcome: Outcome, version: Version) -> SlotRecord {
@@ -28,15 +34,16 @@ fn from_older_data(outcome: Outcome, version: Version) -> SlotRecord {
 test "in the oldest data, the last inspector set whatever may have been corrected" {
   expect from_older_data(Outcome { ..first_report, good: 5 }, 2).seen_by() == SeenBy {}
   expect from_older_data(Outcome { ..first_report, lot: "B" }, 2).seen_by()
-    == SeenBy { lot: ["bo"] }
+    == SeenBy { lot: [:named("bo")] }
   expect from_older_data(Outcome { ..first_report, rebake: true }, 2).seen_by()
-    == SeenBy { rebake: ["bo"] }
-  expect from_older_data(first_report, 3).seen_by() == SeenBy { lot: ["bo"], rebake: ["bo"] }
+    == SeenBy { rebake: [:named("bo")] }
+  expect from_older_data(first_report, 3).seen_by()
+    == SeenBy { lot: [:named("bo")], rebake: [:named("bo")] }
 }
 
 test "in older data, a value that was known to nobody hadn't been set" {
   known_to = KnownTo { rebake: ["ann", "bo"] }
   correction = Correction { by: "bo", at: Moment.epoch(), reported: first_report, known_to }
   record = SlotRecord { ..as_reported(), version: 3, correction }
-  expect record.seen_by() == SeenBy { rebake: ["ann", "bo"] }
+  expect record.seen_by() == SeenBy { rebake: [:named("ann"), :named("bo")] }
 }

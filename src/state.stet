@@ -287,12 +287,12 @@ pub fn State.correct(
   claim @slots.differs_only_at(old @slots, id)
   claim if fails { identical(self, old self) }
   claim if succeeds and (old @slots).row(id) is some(earlier) {
-    result == earlier.amended(by.name, amendment, now)
+    result == earlier.amended(by.person, amendment, now)
       and result.outcome == amendment.applied_to(earlier.outcome)
       and result.version == earlier.version + 1
       and result.reported_at == earlier.reported_at
       and result.correction is some(last)
-      and last.by == by.name
+      and last.by == by.person.name
       and last.at == now
       and last.reported == earlier.reported()
   }
@@ -312,7 +312,7 @@ pub fn State.correct(
     fail error.conflict("the record is now at version {was.version}", code: "stale_version")
   }
 
-  record = was.amended(by.name, amendment, now)
+  record = was.amended(by.person, amendment, now)
   @replace(id, was, record)
   record
 }
@@ -328,11 +328,11 @@ pub fn State.relabel(
 ) -> SlotRecord {
   claim succeeds
     == ((old @slots).row(id) is some(earlier)
-      and not earlier.is_overwritten_unseen(by.name, labels))
+      and not earlier.is_overwritten_unseen(by.person, labels))
   claim if succeeds { @slots.row(id) == result }
   claim @slots.differs_only_at(old @slots, id)
   claim if succeeds and (old @slots).row(id) is some(earlier) {
-    result.is_relabeling_of(earlier, by.name, labels, now)
+    result.is_relabeling_of(earlier, by.person, labels, now)
   }
 
   claim if succeeds { @has_revised_lots(old self) }
@@ -345,7 +345,7 @@ pub fn State.relabel(
   }
 
   was = error.found(@slots.get(id))
-  record = was.relabeled(by.name, labels, now) else fail error.conflict(
+  record = was.relabeled(by.person, labels, now) else fail error.conflict(
     "slot {id.2} was already corrected by someone else, so look at it and correct it singly",
     code: "already_corrected",
   )

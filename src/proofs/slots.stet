@@ -4,7 +4,7 @@ part of slots
 type Change = singly(Amendment) | several(Labels)
 
 // One accepted correction of a record.
-data Step { was: SlotRecord, by: Text, change: Change, at: Moment, record: SlotRecord }
+data Step { was: SlotRecord, by: Person, change: Change, at: Moment, record: SlotRecord }
 
 spec fn Step.sets_lot(self) -> Bool {
   @record.outcome.lot != @was.outcome.lot or (@change is :several(given) and given.lot is not none)
@@ -16,9 +16,10 @@ spec fn Step.sets_rebake(self) -> Bool {
 }
 
 // After someone else's correction sets a value, an inspector who doesn't correct that record singly
-// never changes the value, whatever they or anyone else sends in between.
-pub proof fn a_correction_is_not_undone(steps: [Step], person: Text) {
-  require steps.size > 0 and steps[0].by != person
+// never changes the value, whatever they or anyone else sends in between. The record may start
+// with older data.
+pub proof fn a_correction_is_not_undone(steps: [Step], person: Person) {
+  require steps.size > 0 and steps[0].by.id != person.id
   require every i in 1..steps.size { steps[i].was == steps[i - 1].record }
   require every step in steps {
     match step.change {
@@ -29,6 +30,9 @@ pub proof fn a_correction_is_not_undone(steps: [Step], person: Text) {
         and step.record == step.was.relabeled(step.by, labels, step.at)
     }
   }
+
+  // Another account may have this person's name, but no route renames their own.
+  require every step in steps { step.by.id != person.id or step.by == person }
 
   claim every step in steps {
     if step.by == person {
