@@ -1,0 +1,115 @@
+#!/usr/bin/env python3
+"""Stops the built server from saving, in the ways that a simulated disk can't, and looks for the alarm."""
+import os
+import resource
+import shutil
+import socket
+import sys
+import time
+from contextlib import contextmanager
+
+sys.dont_write_bytecode = True
+from support.browser import Tab
+from support.server import PASSWORD, PORT, call, send, start
+
+WARNING = "Reports aren't being saved"
+
+
+@contextmanager
+def new_server(folder, **settings):
+    global key
+    server = start(DATA=folder, **settings)
+    try:
+        admin = call("POST", "/login", {"name": "admin", "password": PASSWORD})["token"]
+        key = call("POST", "/ovens/north/keys", {"password": PASSWORD}, admin, 201)["key"]
+        yield server
+    finally:
+        server.kill()
+        server.wait()
+
+
+def report(run, size=1):
+    """Reports a run that has a lot of its own, and returns the status."""
+    outcome = {"lot": f"L{run}", "loaded": 10, "good": 9, "scrap": 1, "rework": 0}
+    slots = [{"slot": n, **outcome} for n in range(size)]
+    return send("POST", f"/ovens/north/runs/{run}/slots", {"slots": slots}, key)[0]
+
+
+def report_until_refused(size):
+    """A report whose outcome is unknown may be saved after all, so this goes on until one isn't."""
+    for run in range(2_000):
+        if (status := report(run, size)) != 201:
+            time.sleep(1)
+            if send("GET", f"/lots/L{run}")[0] == 404:
+                return status
+    raise AssertionError("every report was saved")
+
+
+def expect_alarm(is_on):
+    time.sleep(1)
+    call("GET", "/healthz", status=503 if is_on else 200)
+    assert (WARNING in call("GET", "/?limit=2")) == is_on
+
+
+def screen(tab):
+    """The warning and the final yields, from top to bottom."""
+    texts = [each.text if each.tag == "b" else WARNING if WARNING in each.text else None for each in tab.shown()]
+    return [text for text in texts if text]
+
+
+def an_open_wall_follows_a_limit_on_files():
+    with new_server("limited") as server:
+        assert report(1) == 201
+        tab = Tab("/")
+        assert tab.hear() == "changed" and screen(tab) == ["9000"]
+
+        limits = resource.prlimit(server.pid, resource.RLIMIT_FSIZE)
+        resource.prlimit(server.pid, resource.RLIMIT_FSIZE, (1, limits[1]))
+        assert report(2) == 507
+        expect_alarm(True)
+        tab.wait(15_000)
+        assert screen(tab) == [WARNING, "9000"]
+
+        resource.prlimit(server.pid, resource.RLIMIT_FSIZE, limits)
+        assert report(2) == 201
+        assert tab.hear() == "changed" and screen(tab) == ["9000", "9000"]
+        expect_alarm(False)
+
+
+def the_data_folder_is_replaced():
+    with new_server("replaced"):
+        os.rename("replaced", "original")
+        shutil.copytree("original", "replaced")
+        time.sleep(1)
+        assert report_until_refused(1) == 503
+        expect_alarm(True)
+
+
+def memory_fills():
+    """The store refuses a short report. A long one is stopped part way, so its handler never learns of
+    that, and its status depends on where it was."""
+    for size, statuses in [(500, [507]), (12_000, [500, 503, 507])]:
+        with new_server(f"memory-{size}", STET_MEMORY="64M"):
+            status = report_until_refused(size)
+            assert status in statuses, status
+            expect_alarm(True)
+
+
+def a_strangers_bad_http_starts_no_alarm():
+    with new_server("odd"):
+        for version, header, status in [("2.5", "accept: */*", 505), ("1.1", "transfer-encoding: gzip, chunked", 501)]:
+            with socket.create_connection(("127.0.0.1", PORT), 60) as connection:
+                head = f"POST /ovens/north/runs/1/slots HTTP/{version}\r\nhost: 127.0.0.1\r\n{header}\r\n\r\n"
+                connection.sendall(head.encode())
+                assert connection.makefile().readline().split()[1] == str(status)
+        expect_alarm(False)
+
+
+for case in [
+    a_strangers_bad_http_starts_no_alarm,
+    memory_fills,
+    the_data_folder_is_replaced,
+    an_open_wall_follows_a_limit_on_files,
+]:
+    print(case.__name__)
+    case()
