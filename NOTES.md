@@ -21,6 +21,8 @@
     or correction is refused for leaving parts unmatched.
 13. A correction of several slots is saved whole or not at all, and no list ever shows it half done.
 14. A correction of several slots changes no count, and no record that it doesn't list.
+15. While the server refuses reports or corrections that it can't save, it doesn't look healthy: from such
+    a refusal until one is next saved or it restarts, `/healthz` gets 503 and every wall has a warning.
 
 ## Other rules
 - The board and the lots' summaries are open to anyone who can reach the server.
@@ -94,4 +96,8 @@
 - A lot that changes moves to the first page, so someone who is paging through the lots can miss it.
 - An open board catches up with a commit as soon as it can read the page again, and never goes back.
   It also reads it every 15 seconds, and hides its figures if that fails or takes 10 seconds.
+- A report or a correction that fails with a 5xx, or for lack of memory, is one that the server couldn't
+  save, even if the reply says that it may have been done. One that's turned away because the server is
+  busy or can't read its HTTP isn't. Nor is any other write, such as a login.
+- Only a report that adds a record, or a correction, ends that warning. Making room doesn't.
 - One address may have 100 event streams open. A board past that reads the page every 2 seconds.

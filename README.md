@@ -97,6 +97,27 @@ Open http://127.0.0.1:8080/?show=rework for a wall of just the lots with waiting
 With 400,000 records in 1,000 lots, a page of rework took under 0.01 s to find two lots, and 0.1 s to
 show 500 that weren't cached. It looks at each lot that it passes over, so with 400,000 lots it took 0.2 s.
 
+### When the disk or memory fills
+
+Reports and corrections then get 507, or with memory full sometimes 503 or 500. They also get 503 if the
+disk fails, or the data folder is replaced under the running server. From the first such refusal, `/healthz`
+gets 503, and every wall says above its figures that reports aren't being saved. An open wall shows that
+within 15 seconds. Reads are still served, and reports and corrections are still tried.
+
+1. Find the cause in the server's log. Records can't be deleted, so it needs more room:
+   - **The disk:** free some space or enlarge it, and leave the files in `DATA` alone. It needs no restart.
+   - **Memory:** restart with a higher `STET_MEMORY`, such as `2G`. Without that setting the limit is the
+     container's or the machine's. Saving stops at about three quarters of it, so aim to stay under half.
+   - **A replaced folder:** stop the server, put the right folder at `DATA`, and start it.
+2. Have the controllers send their refused reports again, which is safe, and inspectors their corrections.
+3. The 503 and the warning end when a report or a correction is next saved. A retry that adds nothing doesn't
+   count. A restart ends them too, even if nothing was put right, until the next refusal.
+
+- **A proxy mustn't hold back requests because of that 503.** It would take the walls down, and keep out the
+  report that would end it. Use `/healthz` to alert someone, and not to route requests or restart the server.
+- **With memory nearly full, a very large lot can fail the wall.** At `STET_MEMORY=128M`, a lot of 805,000
+  records made `/`, `/lots` and its own summary get 500, even after a restart, until the limit was raised.
+
 ### Replacing an admin
 
 1. Restart with a new `ADMIN_PASSWORD`, and an `ADMIN_NAME` that no admin or inspector has ever had.
@@ -123,7 +144,7 @@ counts is taken as a retry, and is never counted.
 | | `GET /lots`, `GET /lots/:lot` | The same summaries as JSON |
 | | `GET /?show=rework`, `GET /lots?show=rework` | Only the lots with waiting or unmatched parts. `limit` counts just those |
 | | `GET /events` | A server-sent event named `changed`, at once and whenever there's news |
-| | `GET /healthz` | Whether the server is ready |
+| | `GET /healthz` | Whether the server is ready. It gets 503 while [reports aren't being saved](#when-the-disk-or-memory-fills) |
 | | `POST /login` | Takes `name` and `password`, and returns a bearer `token` |
 | The oven's key | `POST /ovens/:oven/runs/:run/slots` | Reports slots. All are saved or none are, and it's safe to retry |
 | An inspector or admin | `GET /ovens/:oven/runs/:run/slots`, `GET /lots/:lot/slots` | Lists slot records |
@@ -202,6 +223,8 @@ gets 400, with a `field` that says where it is, such as `slots[2].lot` for a rep
 - That records from before there were rebakes are read as not being rebakes, and who is taken to have
   seen an older record's corrections.
 - That acknowledged changes survive crashes, power cuts and a full disk.
+- That `/healthz` and the wall say so while reports can't be saved, and only then. That's tried with each
+  kind of write on a full or broken disk, and in the built server with memory full or its folder replaced.
 - Who may use each route, and paging.
 - That an admin can remove just those added before them, through restarts and on older data, and that a
   removed admin's password and tokens never work again, through races, crashes and power cuts.

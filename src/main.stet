@@ -1,6 +1,7 @@
 // A server that shows each lot's yield across its oven runs. NOTES.md lists the rules that must
 // always hold, and README.md says what keeps each of them.
 import cores
+import error
 import settings
 import system
 import server/auth
@@ -13,6 +14,7 @@ import ./accounts
 import ./lots
 import ./ovens
 import ./runs
+import ./saving
 import ./state { State, database }
 import ./wall
 import ./summaries
@@ -28,11 +30,16 @@ fn add_routes(edit router: http.Router<Text>) {
   runs.add_routes(edit router)
   lots.add_routes(edit router)
   wall.add_routes(edit router)
-  router.health("/healthz", () => true)
+  router.health("/healthz", () => not saving.has_stopped(database.state()))
 }
 
 fn sign_in(request: http.SignInRequest) -> auth.SignIn<Text> {
   members.identify_caller(request, database.members())
+}
+
+fn respond_to_failure(request: http.Request, failure: error.Error) -> http.Response {
+  saving.note_failure(request, failure)
+  http.coded_errors(request, failure)
 }
 
 pub fn main() {
@@ -49,7 +56,7 @@ pub fn main() {
 
   // Check the settings first, since opening the data may upgrade it, and that can't be undone.
   http_config.validate(host)
-  with saved_state.Store = database.open() {
+  with saved_state.Store = database.open(), saving.Alarm = saving.LastFailure.new() {
     accounts.add_admin_from_settings()
     cores.each(config.core_count(port), _ => {
       http.serve(
@@ -57,7 +64,7 @@ pub fn main() {
         port,
         http_config,
         sign_in,
-        http.coded_errors,
+        respond_to_failure,
         add_routes,
         store: database.upkeep(),
       )

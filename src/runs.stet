@@ -27,6 +27,11 @@ pub fn add_routes(edit router: http.Router<Text>) {
   )
 }
 
+// Whether the request is a report or a correction.
+pub fn changes_records(request: Request) -> Bool {
+  request.may_write() and request.route().starts_with("/ovens/:oven/runs/")
+}
+
 data SlotReport { slot: SlotNumber, outcome: format.Flat<Outcome> }
 data RunReport is Json { slots: List<SlotReport> }
 data Receipt is Json { added: Int, repeated: Int }

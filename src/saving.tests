@@ -175,3 +175,15 @@ test "whatever the order, the alarm is on after writes that all failed, and off 
     )
   })
 }
+
+test "a busy server or a canceled request isn't a failure to save" {
+  for cause in [error.Cause.request_check, error.Cause.not_started, error.Cause.stopped] {
+    expect not is_failure_to_save(error.new_with_cause(503, "refused", cause))
+  }
+}
+
+test "a change that's stopped for memory is a failure to save, though it gets 413" {
+  too_large = error.new(413, "too large")
+  expect not is_failure_to_save(too_large)
+  expect is_failure_to_save(error.with_server_kind(too_large, :over_memory))
+}

@@ -6,6 +6,7 @@ import server/saved_state
 import server/updates
 import server/verbs { Verbs }
 import ./paging
+import ./saving
 import ./state { State, database }
 import ./summaries { Filter, Summary }
 
@@ -23,6 +24,9 @@ fn watch(_: Anyone, edit out: http.Stream, request: Request) {
   updates.notify_on_change(request, "", edit out, () => some(database.state().revision))
 }
 
+// This goes in <main>, which is the part that an open wall replaces.
+const not_saving: Html = "<p id='unsaved' class='warning'>Reports aren't being saved, so these figures may be out of date.</p>"
+
 fn show(_: Anyone, request: Request, filter: Filter, wanted: paging.Wanted) -> Response {
   claim before row(summary) {
     last saved_state.Database<State>.state returned state
@@ -30,7 +34,9 @@ fn show(_: Anyone, request: Request, filter: Filter, wanted: paging.Wanted) -> R
       and summaries.is_unaltered(summary)
   }
 
-  board = summaries.board(request, database.state(), filter, wanted)
+  state = database.state()
+  board = summaries.board(request, state, filter, wanted)
+  alarm: Html = if saving.has_stopped(state) { not_saving } else { "" }
   rows = board.lots.map(summary => row(summary))
   title = if filter.show is some(:rework) { "Lots with rework" } else { "Lot yields" }
   footer: Html = if board.next is some(next) {
@@ -52,6 +58,7 @@ fn show(_: Anyone, request: Request, filter: Filter, wanted: paging.Wanted) -> R
     <h1>{title}</h1>
     <p id="offline" role="alert" hidden>The server can't be reached, so the figures are hidden.</p>
     <main>
+      {alarm}
       <table>
         <caption>Yields are in basis points.</caption>
         <tr><th>Lot<th>First pass<th>Final<th>Started<th>Good<th>Scrap<th>Rework waiting<th>Runs</tr>

@@ -29,18 +29,19 @@ def new_server(folder, **settings):
 
 
 def report(run, size=1):
-    """Reports a run that has a lot of its own, and returns the status."""
-    outcome = {"lot": f"L{run}", "loaded": 10, "good": 9, "scrap": 1, "rework": 0}
+    """Reports a run that has a lot of the same name, and returns the status."""
+    outcome = {"lot": str(run), "loaded": 10, "good": 9, "scrap": 1, "rework": 0}
     slots = [{"slot": n, **outcome} for n in range(size)]
     return send("POST", f"/ovens/north/runs/{run}/slots", {"slots": slots}, key)[0]
 
 
 def report_until_refused(size):
     """A report whose outcome is unknown may be saved after all, so this goes on until one isn't."""
-    for run in range(2_000):
+    for number in range(10_000):
+        run = str(number).zfill(100)  # Long names fill memory sooner.
         if (status := report(run, size)) != 201:
             time.sleep(1)
-            if send("GET", f"/lots/L{run}")[0] == 404:
+            if send("GET", f"/lots/{run}")[0] == 404:
                 return status
     raise AssertionError("every report was saved")
 
@@ -88,7 +89,7 @@ def the_data_folder_is_replaced():
 def memory_fills():
     """The store refuses a short report. A long one is stopped part way, so its handler never learns of
     that, and its status depends on where it was."""
-    for size, statuses in [(500, [507]), (12_000, [500, 503, 507])]:
+    for size, statuses in [(200, [507]), (6_000, [500, 503, 507])]:
         with new_server(f"memory-{size}", STET_MEMORY="64M"):
             status = report_until_refused(size)
             assert status in statuses, status
