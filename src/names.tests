@@ -41,6 +41,41 @@ test "a refusal points out the name at fault, and saves nothing" with scenarios 
   })
 }
 
+const space_at_end = "can't begin or end with a space"
+const too_long = "must have 1 to 100 bytes"
+
+test "a report or a request for a key is told what's wrong with a name in its path" with scenarios {
+  with_server(() => {
+    admin = log_in("admin")
+    (north, bo) = (controller(admin, "north"), inspector(admin, "bo"))
+    (line, saved) = (slot(1, "P-10", 10, 10), stored_rows())
+    body = `{"slots":[` + line + "]}"
+    for (name, reason) in [
+      ("d6%20", space_at_end),
+      ("%20d6", space_at_end),
+      ("x".repeat(101), too_long),
+    ] {
+      path = "/ovens/north/runs/{name}"
+      expect_refused(north.post("{path}/slots", body), "run", reason)
+      expect_refused(north.post("/ovens/{name}/runs/d6/slots", body), "oven", reason)
+      expect_refused(new_key(admin, name), "oven", reason)
+
+      expect anonymous().post("{path}/slots", body).status() == 401
+      expect new_key(anonymous(), name).status() == 401 and new_key(bo, name).status() == 403
+      expect bo.get("{path}/slots").status() == 404
+      expect correct(bo, "{path}/slots/1", 1, "P-10", 10, 10).status() == 404
+      expect bo.post("{path}/corrections", `{"slots":[1],"rebake":true}`).status() == 404
+    }
+
+    expect_refused(north.post("/ovens/north%20/runs/d6/slots", body), "oven", space_at_end)
+    expect_refused(new_key(admin, "south%20"), "oven", space_at_end)
+    expect stored_rows() == saved and anonymous().get("/lots/P-10").status() == 404
+    expect admin.get("/ovens").int_at("ovens.size") == 1
+    expect anonymous().get("/healthz").status() == 200
+    expect report(north, "x".repeat(100), [line]).status() == 201
+  })
+}
+
 test "a report with no slots brings in no name, so it isn't refused for one" with scenarios {
   with_server(() => {
     expect report(controller(log_in("admin"), "north"), "r4%C2%A0", []).status() == 200
