@@ -76,6 +76,55 @@ test "a report or a request for a key is told what's wrong with a name in its pa
   })
 }
 
+// A name of about 100 bytes, or a few, with anything at its ends.
+data Drawn { start: End, is_long: Bool, letters: Letters, end: End }
+type End = plain | space | other(Char)
+type Letters = Int where 1 <= it <= 6
+
+fn End.text(self) -> Text {
+  match self {
+    :plain => ""
+    :space => " "
+    :other(c) => "{c}"
+  }
+}
+
+fn Drawn.text(self) -> Text {
+  @start.text() + "x".repeat(@letters + if @is_long { 96 } else { 0 }) + @end.text()
+}
+
+// The server itself refuses some paths, before any route reads them.
+fn expect_taken_or_explained(reply: Reply, field: Str, name: Str) {
+  if reply.status() == 400 and reply.text_at("error") is "odd_path" | "bad_http" {
+    expect name.chars.any(c => c.is_unsafe_to_print() or c is '/' | '\u{fffd}')
+  } else if name.size > 100 {
+    expect_refused(reply, field, too_long)
+  } else if name.starts_with(" ") or name.ends_with(" ") {
+    expect_refused(reply, field, space_at_end)
+  } else if name.chars.any(c => c.is_unsafe_to_print()) {
+    expect_refused(reply, field, "can't have control characters")
+  } else if not has_visible_ends(name) {
+    expect_refused(reply, field, unseen_end)
+  } else {
+    expect reply.status() == 201
+  }
+}
+
+test "any name for a new run or oven is taken, or refused with the reason" (drawn: [Drawn; 10])
+    with scenarios {
+  set_time_limit(120s)
+  with_server(() => {
+    admin = log_in("admin")
+    north = controller(admin, "north")
+    for i, each_name in drawn {
+      name = each_name.text()
+      in_path = name.percent_encode()
+      expect_taken_or_explained(report(north, in_path, [slot(i, "A", 10, 9)]), "run", name)
+      expect_taken_or_explained(new_key(admin, in_path), "oven", name)
+    }
+  })
+}
+
 test "a report with no slots brings in no name, so it isn't refused for one" with scenarios {
   with_server(() => {
     expect report(controller(log_in("admin"), "north"), "r4%C2%A0", []).status() == 200
