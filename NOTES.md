@@ -54,6 +54,9 @@
 - That refusal's `field` is `slots[N].lot` in a report, for the first slot that would bring in such a
   lot, counting from 0. It's `lot` in a correction, and `run` or `oven` for a name in the path. A
   request with several kinds of fault may be refused for any one of them.
+- A report or a request for a key gets the same 400 if its path has a run or an oven that isn't a name at
+  all, even with no slots, or with another oven's key. Signing in is checked first. Any other route gets 404.
+  But a path with an ASCII control character or `%2F` in such a name gets 400 `odd_path`, whoever sends it.
 - A count is 0 to 1,000,000,000, and a slot's number is 0 to 1,000,000. A report may have 1 MiB, and
   can't list a slot twice.
 - A correction may move a record to another lot. A lot with no records left is off the board.

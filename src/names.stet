@@ -1,5 +1,6 @@
 // The names that the plant gives its ovens, runs and lots. They're compared exactly.
 import error
+import json
 import unicode
 
 // Every saved name has to meet this, so it can't be made stricter. `check_new` asks more of a
@@ -9,6 +10,21 @@ pub type Name = Text
     it.trim() == it, "can't begin or end with a space",
     not it.chars.any(c => c.is_unsafe_to_print()), "can't have control characters",
     it != "." and it != "..", "can't be . or .."
+
+// Reads a name from the path of a request that may bring it into use. As a handler's `Name`, a bad
+// one would get 404, as if it had to be created first.
+pub fn from_path(field: Str, text: Str) -> Name {
+  claim if succeeds { result == text }
+
+  if Name.of(text) is some(name) { return name }
+
+  // Only a format says which of Name's conditions was broken.
+  _ = json.decode<Name>(json.quote(text)) catch e {
+    fail error.with_field(error.bad_request(e.reason_as_sentence()), field)
+  }
+
+  panic("JSON took a text that isn't a Name")
+}
 
 // Anything unseen at either end would split one lot into two that look alike.
 pub fn has_visible_ends(name: Str) -> Bool {

@@ -95,8 +95,8 @@ fn Drawn.text(self) -> Text {
 
 // The server itself refuses some paths, before any route reads them.
 fn expect_taken_or_explained(reply: Reply, field: Str, name: Str) {
-  if reply.status() == 400 and reply.text_at("error") is "odd_path" | "bad_http" {
-    expect name.chars.any(c => c.is_unsafe_to_print() or c is '/' | '\u{fffd}')
+  if reply.status() == 400 and reply.text_at("error") == "odd_path" {
+    expect name.chars.any(c => Int(c) < 32 or c is '\u{7f}' | '/')
   } else if name.size > 100 {
     expect_refused(reply, field, too_long)
   } else if name.starts_with(" ") or name.ends_with(" ") {
@@ -105,6 +105,8 @@ fn expect_taken_or_explained(reply: Reply, field: Str, name: Str) {
     expect_refused(reply, field, "can't have control characters")
   } else if not has_visible_ends(name) {
     expect_refused(reply, field, unseen_end)
+  } else if not fits_in_path(name) {
+    expect_refused(reply, field, no_path)
   } else {
     expect reply.status() == 201
   }

@@ -29,7 +29,8 @@ fn list(_: Staff<Text>, request: Request) -> OvenList {
 // A key outlasts the session that makes it, so this takes the admin's password.
 data NewKey is Json { password: account.Password, label: Text = "" }
 
-fn add_key(admin: Staff<Text>, request: Request, oven: Name, new: NewKey) -> Response {
+fn add_key(admin: Staff<Text>, request: Request, oven: Str, new: NewKey) -> Response {
+  name = names.from_path("oven", oven)
   api_keys.create(
     request,
     http.caller_of_staff(admin),
@@ -38,14 +39,14 @@ fn add_key(admin: Staff<Text>, request: Request, oven: Name, new: NewKey) -> Res
     database,
     password_grace: 0s,
     (state, tx, key) => {
-      if not state.ovens.has(oven) {
-        names.check_new("oven", oven)
-        state.ovens.insert(oven, Oven { added_at: tx.now })
+      if not state.ovens.has(name) {
+        names.check_new("oven", name)
+        state.ovens.insert(name, Oven { added_at: tx.now })
       }
 
       http.json_of(201, key)
     },
-    rights: :team(oven),
+    rights: :team(name),
     prefix: "oven_",
   )
 }

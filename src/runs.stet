@@ -40,8 +40,8 @@ data Receipt is Json { added: Int, repeated: Int }
 fn add_report(
   caller: SignedIn<Text>,
   request: Request,
-  oven: Name,
-  run: Name,
+  oven: Str,
+  run: Str,
   sent: RunReport,
 ) -> Response {
   // What's saved is what was sent, under the path's oven and run.
@@ -53,11 +53,12 @@ fn add_report(
 
   claim before save_slots(_, _, _, items, _) { items == sent.slots }
 
+  (oven_name, run_name) = (names.from_path("oven", oven), names.from_path("run", run))
   check_listed_once(sent.slots.map(item => item.slot))
   database.write(request, caller, (state, tx) => {
-    by = access.controller(tx, caller, oven)
-    check_new_names(state, oven, run, sent.slots)
-    receipt = save_slots(edit state, by, run, sent.slots, tx.now)
+    by = access.controller(tx, caller, oven_name)
+    check_new_names(state, oven_name, run_name, sent.slots)
+    receipt = save_slots(edit state, by, run_name, sent.slots, tx.now)
     status: u16 = if receipt.added > 0 { 201 } else { 200 }
     http.json_of(status, receipt)
   })
