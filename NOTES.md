@@ -64,8 +64,8 @@
 - A correction of several slots gets 409 `already_corrected`, naming the first such slot, if it would
   change a `lot` or `rebake` that someone else's correction set, unless the sender has since corrected
   that record singly. A single correction sets what it changes, and one of several slots sets what it
-  gives. So corrected counts, the sender's own corrections and the same value again never stand in the
-  way. A new account is always someone new, even with an earlier one's name.
+  gives. So the sender's own corrections and the same value again never stand in the way, and nor do
+  corrected counts, except in older data. A new account is always someone new, even with an old name.
 - Repeating a colleague's value in a correction of several slots never counts as seeing theirs. After it,
   neither of them can change that value with several slots until they've corrected the record singly.
 - In a record that was last corrected before several slots could be, whoever did that is taken to have

@@ -49,8 +49,9 @@ are, and a slot that has no record gets the request 404.
 
 - **It won't overwrite a colleague's correction.** If it would change a `lot` or `rebake` that someone
   else's correction set, it gets 409 `already_corrected`, with the slot's number. Look at that record,
-  and either leave it out or correct it singly, with its `version`. Corrected counts are no obstacle.
-  Sending a colleague's value again is accepted, but doesn't count as seeing their correction.
+  and either leave it out or correct it singly, with its `version`. Sending a colleague's value again is
+  accepted, but doesn't count as seeing their correction. Corrected counts are no obstacle, except in
+  [some old records](#following-rework).
 - **Older corrections have less protection.** Earlier releases saved only the names of those who had seen
   one, and counted anyone who had repeated its value. So such an inspector, or a new account with one of
   those names, can still overwrite it unseen. Whatever a correction sets from this release on is protected
@@ -90,6 +91,11 @@ Open http://127.0.0.1:8080/?show=rework for a wall of just the lots with waiting
 - **Old rework shows as waiting until an inspector marks its rebakes,** by correcting those records
   with `"rebake": true`, which takes [one request for each run](#correcting-several-slots). A correction
   may also clear the mark, and keeps it if it leaves `rebake` out.
+- **That request can get 409 `already_corrected` for an old record whose counts alone were corrected.** If a
+  record was corrected more than once before several slots could be, the saved data can't tell what changed,
+  so its last inspector is taken to have set both `lot` and `rebake`. Correct the slot that the 409 names
+  singly, with its `version`, its lot and counts as they are, and `"rebake": true`. Then send the run's
+  request again.
 - **Rework that's thrown away is corrected to scrap,** in the record that sent it to rework. Until then
   it shows as waiting.
 - Once a rebake has been saved, a release from before there were rebakes won't start on the data.

@@ -4,7 +4,7 @@ import server/saved_state { Tx }
 import server/scenarios { TestClient }
 import server/store
 import ./main
-import ./plant { amendment, correct_several, inspector, log_in, namesake }
+import ./plant { amendment, correct_several, inspector, log_in, namesake, with_rebake }
 import ./slots { Outcome, SlotId }
 import ./state { Lot, LotIndexes }
 
@@ -102,5 +102,18 @@ test "what's set in an older record from now on is safe from a namesake" {
   with_moved_record((admin, ann, _) => {
     expect move_to(ann, each("B", "C")) == 200
     expect move_to(namesake(admin, "ann"), "D") == 409
+  })
+}
+
+test "after two of the oldest corrections of counts, a rebake is marked singly, or by whoever made the last" {
+  with_old_record(Outcome { ..reported, good: 7 }, 3, none, (_, ann, bo) => {
+    expect mark(bo) == 409
+    if each(true, false) {
+      expect bo.put(first_slot, with_rebake(amendment(3, "A", 10, 7))).status() == 200
+    } else {
+      expect mark(ann) == 200
+    }
+
+    expect bo.get("/lots/A").int_at("rebaked") == 10 and mark(bo) == 200
   })
 }
