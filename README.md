@@ -163,7 +163,7 @@ counts is taken as a retry, and is never counted.
 
 The board and each list but `/ovens` take `limit` (50, and up to 500) and `from`, which is the previous
 page's `next`. An error looks like `{"error": "stale_version", "message": "…"}`. A new name that's refused
-gets 400, with a `field` that says where it is, such as `slots[2].lot` for a report's third slot.
+gets 400, with a `field` that says where it is, such as `run`, or `slots[2].lot` for a report's third slot.
 
 ## What's proved, and what isn't
 
@@ -193,6 +193,7 @@ gets 400, with a `field` that says where it is, such as `slots[2].lot` for a rep
 - A correction of several slots never undoes a colleague's `lot` or `rebake` unseen. Once a correction has
   set one, nobody else changes it until they correct that record singly, whatever corrections come between.
   A request's slots are accepted exactly when each is listed once, has a record, and would lose no such value.
+  Inspectors are told apart by their accounts' ids. That a new account never gets an earlier one's is only tested.
 - No route removes a record, loses what the controller reported, or changes a record without raising its
   version. Only someone with an account changes one, and it then has their name and the time.
 
@@ -219,8 +220,9 @@ gets 400, with a `field` that says where it is, such as `slots[2].lot` for a rep
 
 **Only tested:**
 - That valid requests are accepted and others get the right refusal, that every lot is listed, and that
-  a summary is kept until its lot changes. src/model.tests sends reports, retries, corrections and
-  restarts, and after each compares the summaries, wall page, records and events with a plain model.
+  a summary is kept until its lot changes. src/model.tests sends reports, retries and corrections,
+  replaces an inspector and restarts, and after each compares the summaries, wall page, records and events
+  with a plain model.
 - That a read after a commit never gets an earlier summary, from end to end, by racing reads with writes.
 - That `show=rework` lists just the lots with waiting or unmatched parts, and never includes or omits one
   for its earlier figures. That's compared with the model, raced, and run on a year's records.

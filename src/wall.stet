@@ -24,7 +24,8 @@ fn watch(_: Anyone, edit out: http.Stream, request: Request) {
   updates.notify_on_change(request, "", edit out, () => some(database.state().revision))
 }
 
-// This goes in <main>, which is the part that an open wall replaces.
+// This goes in <main>, which is the part that an open wall replaces. A wall keeps the style that it
+// was opened with, so the class is what makes this stand out on one from before an upgrade.
 const not_saving: Html = "<p id='unsaved' class='warning'>Reports aren't being saved, so these figures may be out of date.</p>"
 
 fn show(_: Anyone, request: Request, filter: Filter, wanted: paging.Wanted) -> Response {

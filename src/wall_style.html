@@ -11,5 +11,5 @@
   b { font-size: 1.4em; }
   progress { width: 14vw; }
   .warning { color: #ffb224; font-size: 1.4em; }
-  #offline, #unsaved { padding: 1em; background: #8f1d1d; color: inherit; font-size: 1.6em; }
+  #offline, #unsaved { padding: 1em; background: #8f1d1d; font-size: 1.6em; }
 </style>
