@@ -1,5 +1,5 @@
-import server/scenarios { anonymous }
-import ./plant { inspector, new_inspector, with_server }
+import server/scenarios { anonymous, as_user }
+import ./plant { controller, inspector, new_inspector, report, slot, with_server }
 
 with scenarios
 
@@ -33,5 +33,18 @@ test "an inspector replaces the password that the admin chose" {
     expect ann.post("/password", change).status() == 200
     expect anonymous().post("/login", `{"name":"ann","password":"ann password"}`).status() == 401
     expect anonymous().post("/login", `{"name":"ann","password":"only ann knows"}`).status() == 200
+  })
+}
+
+test "a new password ends every earlier session, and its reply has a new token" {
+  with_server(() => {
+    admin = plant.log_in("admin")
+    _ = report(controller(admin, "west"), "e4", [slot(1, "Q-4", 10, 9, 1)])
+    (first, second) = (inspector(admin, "bo"), plant.log_in("bo"))
+    change = first.post("/password", `{"password":"bo password","new_password":"only bo knows"}`)
+    expect change.status() == 200
+    for earlier in [first, second] { expect earlier.get("/lots/Q-4/slots").status() == 401 }
+    expect as_user("bo").with_login(change, token_at: "token").get("/lots/Q-4/slots").status()
+      == 200
   })
 }

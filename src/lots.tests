@@ -1,5 +1,8 @@
 import server/scenarios { anonymous, day, wait }
-import ./plant { controller, log_in, lot_names, report, slot, with_rebake, with_server }
+import ./plant {
+  controller, expect_lot, inspector, log_in, lot_names, report, slot, wall_row, with_rebake,
+  with_server,
+}
 
 with scenarios
 
@@ -121,5 +124,42 @@ test "any other value of show is pointed out" {
         expect refusal.status() == 400 and refusal.text_at("field") == "show"
       }
     }
+  })
+}
+
+test "the largest counts and slot numbers are taken, and add up" {
+  with_server(() => {
+    north = controller(log_in("admin"), "north")
+    most = 1_000_000_000
+    slots = [slot(0, "Q-1", most, most - 1, 1), slot(1_000_000, "Q-1", most, most)]
+    expect report(north, "e1", slots).status() == 201
+    expect_lot("Q-1", "started=2000000000 final_bp=9999")
+    expect wall_row("Q-1").contains("<td>2,000,000,000</td>")
+
+    refusal = report(north, "e1", [slot(1_000_001, "Q-1", 10, 10)])
+    expect refusal.status() == 400 and refusal.text_at("field") == "slots[0].slot"
+  })
+}
+
+test "a limit below 1 or above 500 is pointed out" {
+  with_server(() => {
+    admin = log_in("admin")
+    _ = report(controller(admin, "north"), "e1", [slot(0, "Q-1", 10, 10)])
+    bo = inspector(admin, "bo")
+    for path in ["/", "/lots", "/lots/Q-1/slots"] {
+      for limit in [0, 501] {
+        refusal = bo.get("{path}?limit={limit}")
+        expect refusal.status() == 400 and refusal.text_at("field") == "limit"
+      }
+    }
+  })
+}
+
+test "what a rebake sends to rework again counts toward matching that rebake" {
+  with_server(() => {
+    slots = [slot(1, "Q-3", 100, 100), with_rebake(slot(2, "Q-3", 10, 0, 0, 10))]
+    expect report(controller(log_in("admin"), "north"), "e3", slots).status() == 201
+    expect_lot("Q-3", "yield_bp=9090 waiting=0 unmatched=0 final_bp=10000")
+    expect lot_names(anonymous().get("/lots?show=rework")).is_empty()
   })
 }

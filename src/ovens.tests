@@ -1,5 +1,5 @@
-import server/scenarios { anonymous, count_writes_containing }
-import ./plant { new_key, log_in, with_server }
+import server/scenarios { anonymous, as_user, count_writes_containing }
+import ./plant { expect_lot, log_in, new_key, report, slot, with_server }
 
 with scenarios
 
@@ -38,5 +38,26 @@ test "an admin lists each oven's keys, and revokes one" {
     left = admin.get("/ovens")
     expect left.int_at("ovens.0.keys.size") == 1
     expect left.text_at("ovens.0.keys.0.id") == second.text_at("id")
+  })
+}
+
+test "an oven's key is replaced with no gap, and an oven with no keys is still listed" {
+  with_server(() => {
+    admin = log_in("admin")
+    old_key = admin.post("/ovens/west/keys", `{"password":"admin password","label":"old"}`)
+    replacement = admin.post("/ovens/west/keys", `{"password":"admin password","label":"new"}`)
+    listed = admin.get("/ovens")
+    expect listed.contains(`"label":"old"`) and listed.contains(`"label":"new"`)
+
+    with_old = as_user("west").with_login(old_key, token_at: "key")
+    with_new = as_user("west").with_login(replacement, token_at: "key")
+    expect report(with_old, "e4", [slot(1, "Q-4", 10, 9, 1)]).status() == 201
+    expect admin.delete("/ovens/west/keys/{old_key.text_at("id")}").status() == 204
+    expect report(with_old, "e4", [slot(2, "Q-4", 10, 9, 1)]).status() == 401
+    expect report(with_new, "e4", [slot(2, "Q-4", 10, 9, 1)]).status() == 201
+
+    expect admin.delete("/ovens/west/keys/{replacement.text_at("id")}").status() == 204
+    expect admin.get("/ovens").json_at("ovens") == `[{"oven":"west","keys":[]}]`
+    expect_lot("Q-4", "started=20 runs=1 final_bp=9000")
   })
 }

@@ -113,3 +113,9 @@ pub fn expect_lot(lot: Str, figures: Str) {
   names = figures.words().map(figure => copy figure.cut('=').0)
   expect names.map(name => "{name}={summary.json_at(name)}").join(" ") == figures
 }
+
+// The HTML that follows the lot's name in its row of the wall.
+pub fn wall_row(lot: Str) -> Text {
+  wall = anonymous().get("/").body
+  wall.cut_text("<tr><th>{lot}</th>").1?.cut_text("</tr>").0 else panic("it isn't on the wall")
+}

@@ -1,6 +1,9 @@
 import tasks
 import server/scenarios { anonymous }
-import ./plant { amendment, controller, inspector, log_in, report, slot, with_rebake, with_server }
+import ./plant {
+  amendment, controller, expect_lot, inspector, log_in, lot_names, report, slot, wall_row,
+  with_rebake, with_server,
+}
 
 with scenarios
 
@@ -203,5 +206,24 @@ test "a rebake that isn't true or false is pointed out, and nothing is saved" {
     }
 
     expect admin.get("/lots/A/slots").body == before
+  })
+}
+
+test "a voided record still counts as a slot, and a correction that changes nothing is still one" {
+  with_server(() => {
+    admin = log_in("admin")
+    (north, bo) = (controller(admin, "north"), inspector(admin, "bo"))
+    _ = report(north, "e2", [slot(1, "Q-2", 20, 15, 5), slot(2, "q-2", 10, 10)])
+    (records, void) = ("/ovens/north/runs/e2/slots", amendment(1, "Q-2", 0, 0))
+    expect bo.put("{records}/1", void).status() == 200
+    expect_lot("Q-2", "slots=1 runs=1 yield_bp=null first_pass_bp=null final_bp=null")
+    expect wall_row("Q-2").count("nothing started") == 2
+    expect_lot("q-2", "final_bp=10000")
+
+    again = bo.put("{records}/1", void)
+    expect again.status() == 409 and again.text_at("error") == "stale_version"
+
+    expect bo.put("{records}/2", amendment(1, "q-2", 10, 10)).int_at("version") == 2
+    expect lot_names(anonymous().get("/lots?limit=2")) == ["q-2", "Q-2"]
   })
 }

@@ -49,6 +49,31 @@ test "a full disk shows in /healthz and on the wall, until a report is saved" {
   })
 }
 
+test "a refused correction starts the alarm, and making room or adding an account doesn't end it" {
+  with_server(() => {
+    admin = log_in("admin")
+    (north, bo) = (controller(admin, "north"), inspector(admin, "bo"))
+    _ = report(north, "e2", [slot(1, "Q-2", 20, 15, 5), slot(2, "q-2", 10, 10)])
+    expect correct(bo, "/ovens/north/runs/e2/slots/1", 1, "Q-2", 0, 0).status() == 200
+    expect correct(bo, "/ovens/north/runs/e2/slots/2", 1, "q-2", 10, 10).status() == 200
+
+    move = `{"slots": [2], "lot": "Q-2"}`
+    set_disk_fault(:full)
+    expect correct_several(bo, "e2", move).status() == 507
+    expect_alarm(true)
+
+    set_disk_fault(:ok)
+    expect new_inspector(admin, "eve").status() == 201
+    wait(1s)
+    expect_alarm(true)
+
+    expect correct_several(bo, "e2", move).status() == 200
+    expect_alarm(false)
+    expect anonymous().get("/lots/q-2").status() == 404
+    expect_lot("Q-2", "slots=2 started=10 final_bp=10000")
+  })
+}
+
 table DiskState | fault: DiskFault {
   working       | :ok
   full          | :full
