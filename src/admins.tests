@@ -5,12 +5,13 @@ import server/members
 import server/saved_state
 import server/scenarios { Reply, TestClient, anonymous, as_user, checkpoint, power_loss, start }
 import ./main
-import ./plant { controller, correct, inspector, log_in, new_inspector, report, slot }
+import ./plant {
+  account_path, controller, correct, first_slot, inspector, list_accounts, log_in, new_inspector,
+  remove_account, report, slot,
+}
 import ./state { database }
 
 with scenarios
-
-const first_slot = "/ovens/north/runs/r1/slots/1"
 
 fn with_ada(scene: fn()) {
   scenarios.run(main.main, settings: ["ADMIN_NAME=ada", "ADMIN_PASSWORD=ada password"], scene)
@@ -29,19 +30,6 @@ fn try_password(name: Str, password: Str) -> Reply {
   anonymous().post("/login", json.object().put("name", name).put("password", password).finish())
 }
 
-fn listed(admin: TestClient, field: Str = "name") -> List<Text> {
-  page = admin.get("/inspectors")
-  List.filled_by(page.int_at("inspectors.size"), i => page.text_at("inspectors.{i}.{field}"))
-}
-
-// The path that removes this account.
-fn account_path(admin: TestClient, name: Str) -> Text {
-  at = listed(admin).find(name) else panic("they aren't listed")
-  "/inspectors/{listed(admin, "id")[at]}"
-}
-
-fn remove(admin: TestClient, name: Str) -> Int { admin.delete(account_path(admin, name)).status() }
-
 fn expect_shut_out(admin: TestClient) {
   expect correct(admin, first_slot, 2, "L-7", 30, 0).status() == 401
   expect admin.get("/inspectors").status() == 401
@@ -59,24 +47,24 @@ test "a later admin removes an earlier one, whose corrections, inspectors and ke
 
     (bea, cy) = (new_admin("bea"), new_admin("cy"))
     restart_with("ada")
-    expect remove(ada, "bea") == 403
-    expect remove(bea, "cy") == 403 and remove(bea, "bea") == 403
+    expect remove_account(ada, "bea") == 403
+    expect remove_account(bea, "cy") == 403 and remove_account(bea, "bea") == 403
     expect ann.delete(account_path(bea, "ada")).status() == 403
-    expect listed(bea) == ["ada", "ann", "bea", "cy"]
+    expect list_accounts(bea) == ["ada", "ann", "bea", "cy"]
 
-    expect remove(bea, "ada") == 204
+    expect remove_account(bea, "ada") == 204
     expect_shut_out(ada)
     restart_with("ada")
     expect_shut_out(ada)
-    expect listed(bea) == ["ann", "bea", "cy"]
+    expect list_accounts(bea) == ["ann", "bea", "cy"]
 
     expect ann.get("/ovens/north/runs/r1/slots").text_at("slots.0.correction.by") == "ada"
     expect report(north, "r2", [slot(1, "L-7", 10, 10)]).status() == 201
     expect anonymous().get("/lots/L-7").int_at("yield_bp") == 7500
 
-    expect remove(cy, "bea") == 204
+    expect remove_account(cy, "bea") == 204
     dee = new_admin("dee")
-    expect remove(dee, "cy") == 204 and remove(dee, "dee") == 403
+    expect remove_account(dee, "cy") == 204 and remove_account(dee, "dee") == 403
   })
 }
 
@@ -84,11 +72,11 @@ test "a removed admin's name isn't made an admin again, however it's spelled" {
   with_ada(() => {
     ada = log_in("ada")
     bea = new_admin("bea")
-    expect remove(bea, "ada") == 204
+    expect remove_account(bea, "ada") == 204
     for name in ["ada", "ADA", " ada "] {
       start(["ADMIN_NAME={name}", "ADMIN_PASSWORD=ada password"])
       expect_shut_out(ada)
-      expect listed(bea) == ["bea"]
+      expect list_accounts(bea) == ["bea"]
     }
 
     // Nor do her tokens or her role pass to an inspector who is given the name.
@@ -136,7 +124,7 @@ test "the log names ADMIN_PASSWORD only if the name is already an admin's, and t
     expect password_lines("bea@example.com", "bea password").size == 1
 
     cy = new_admin("cy")
-    expect new_inspector(cy, "ann").status() == 201 and remove(cy, "ada") == 204
+    expect new_inspector(cy, "ann").status() == 201 and remove_account(cy, "ada") == 204
     expect password_lines("ann", "ann password").is_empty()
     expect password_lines("ada", "ada password").is_empty()
 
@@ -165,12 +153,12 @@ test "a new admin removes each admin from before there was an order" {
   settings: List<Str> = ["BUILD=old", "ADMIN_NAME=ada", "ADMIN_PASSWORD=ada password"]
   scenarios.run(either_build, settings: settings, () => {
     (ada, bea) = (log_in("ada"), new_admin("bea"))
-    expect listed(ada, "role") == ["1", "1"]
+    expect list_accounts(ada, "role") == ["1", "1"]
 
     start(["BUILD=new"])
     cy = new_admin("cy")
     for earlier in [ada, bea] {
-      expect remove(earlier, "cy") == 403 and remove(cy, earlier.name) == 204
+      expect remove_account(earlier, "cy") == 403 and remove_account(cy, earlier.name) == 204
       expect_shut_out(earlier)
     }
   })
@@ -213,7 +201,7 @@ test "whatever the restarts and removals, an admin removes just those added befo
         }
       }
 
-      expect listed(clients[clients.size - 1])
+      expect list_accounts(clients[clients.size - 1])
         == order.filter(person => not removed.has(person)).map(person => copy person.name)
     }
   })
@@ -242,7 +230,7 @@ test "an admin who is busy as she's removed keeps no way in, and changes nothing
       )
     })
 
-    expect bea.get("/lots/L-7/slots").body == records_at_removal and listed(bea) == ["bea"]
+    expect bea.get("/lots/L-7/slots").body == records_at_removal and list_accounts(bea) == ["bea"]
     expect_shut_out(ada)
     expect try_password("ada", "only ada knows").status() == 401
     if login.status() == 200 { expect_shut_out(as_user("ada").with_login(login)) }
@@ -255,14 +243,14 @@ test "whatever fails, a new admin can take over, and an acknowledged removal las
     ada = log_in("ada")
     simulate(() => restart_with("bea"))
     bea = new_admin("bea")
-    expect remove(ada, "bea") == 403
+    expect remove_account(ada, "bea") == 403
 
     ada_path = account_path(bea, "ada")
     removal = simulate(() => bea.delete(ada_path))
     power_loss()
     restart_with("ada")
-    if removal.end is not :status(204) and listed(bea).has("ada") {
-      expect remove(bea, "ada") == 204
+    if removal.end is not :status(204) and list_accounts(bea).has("ada") {
+      expect remove_account(bea, "ada") == 204
     }
 
     expect_shut_out(ada)

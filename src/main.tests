@@ -4,13 +4,11 @@ import server/access_test { Customer }
 import server/request_search
 import server/scenarios { Reply, TestClient, anonymous, power_loss, start }
 import ./plant {
-  amendment, controller, correct, correct_several, inspector, log_in, new_inspector, report, slot,
-  with_rebake, with_server,
+  amendment, controller, correct, correct_several, first_slot, inspector, log_in, new_inspector,
+  report, slot, with_rebake, with_server,
 }
 
 with scenarios
-
-const first_slot = "/ovens/north/runs/r1/slots/1"
 
 // Each write adds to A's good parts, so a smaller count than one seen before is an earlier summary.
 test "whatever the order, a read that follows a change never shows an earlier summary" {

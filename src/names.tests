@@ -187,8 +187,8 @@ test "a name may be in any script, and have spaces inside it" with scenarios {
     for name in ["L 7", "n°\u{a0}7", "Öfen", "Cafe\u{301}", "炉\u{3000}一", "می\u{200c}پز", "-"] {
       in_path = name.percent_encode()
       expect report(controller(admin, in_path), in_path, [slot(1, name, 10, 0)]).status() == 201
-      first_slot = "/ovens/{in_path}/runs/{in_path}/slots/1"
-      expect correct(admin, first_slot, 1, name, 10, 9).status() == 200
+      slot_path = "/ovens/{in_path}/runs/{in_path}/slots/1"
+      expect correct(admin, slot_path, 1, name, 10, 9).status() == 200
       expect anonymous().get("/lots/{in_path}").int_at("yield_bp") == 9000
     }
   })

@@ -4,7 +4,7 @@ import server/saved_state { Tx }
 import server/scenarios { TestClient }
 import server/store
 import ./main
-import ./plant { amendment, correct_several, inspector, log_in, namesake, with_rebake }
+import ./plant { amendment, correct_several, first_slot, inspector, log_in, namesake, with_rebake }
 import ./slots { Outcome, SlotId }
 import ./state { Lot, LotIndexes }
 
@@ -34,7 +34,6 @@ OldState is saved_state.Stored {
 }
 
 const reported = Outcome { lot: "A", loaded: 10, good: 9, scrap: 0, rework: 0 }
-const first_slot = "/ovens/north/runs/r1/slots/1"
 
 // Ann was the last to correct slot 1 of r1.
 fn save_old_data(outcome: Outcome, version: Int, known_to: OldKnownTo?) {

@@ -81,9 +81,9 @@ test "once such a lot is emptied, a retry still passes, and nothing else brings 
   with_old_lot(lot, () => {
     admin = log_in("admin")
     (oven, run) = (old_oven.percent_encode(), old_run.percent_encode())
-    (north, first_slot) = (controller(admin, oven), "/ovens/{oven}/runs/{run}/slots/1")
-    expect correct(admin, first_slot, 1, lot, 10, 8).status() == 200
-    expect correct(admin, first_slot, 2, "B", 10, 8).status() == 200
+    (north, old_slot) = (controller(admin, oven), "/ovens/{oven}/runs/{run}/slots/1")
+    expect correct(admin, old_slot, 1, lot, 10, 8).status() == 200
+    expect correct(admin, old_slot, 2, "B", 10, 8).status() == 200
 
     retry = slot(1, lot, 10, 9)
     expect report(north, run, [retry]).status() == 200
@@ -92,7 +92,7 @@ test "once such a lot is emptied, a retry still passes, and nothing else brings 
 
     new_slot = report(north, run, [retry, slot(3, lot, 10, 9)])
     expect new_slot.status() == 400 and new_slot.text_at("field") == "slots[1].lot"
-    moved_back = correct(admin, first_slot, 3, lot, 10, 9)
+    moved_back = correct(admin, old_slot, 3, lot, 10, 9)
     expect moved_back.status() == 400 and moved_back.text_at("field") == "lot"
     by_run = admin.post("/ovens/{oven}/runs/{run}/corrections", first_slot_to(lot))
     expect by_run.status() == 400 and by_run.text_at("field") == "lot"

@@ -3,6 +3,8 @@ import json
 import server/scenarios { Reply, TestClient, anonymous, as_user }
 import ./main
 
+pub const first_slot = "/ovens/north/runs/r1/slots/1"
+
 pub fn with_server(scene: fn()) {
   scenarios.run(main.main, settings: ["ADMIN_NAME=admin", "ADMIN_PASSWORD=admin password"], scene)
 }
@@ -24,15 +26,26 @@ pub fn inspector(admin: TestClient, name: Str) -> TestClient {
   log_in(name)
 }
 
+// One field of each account.
+pub fn list_accounts(admin: TestClient, field: Str = "name") -> List<Text> {
+  page = admin.get("/inspectors")
+  List.filled_by(page.int_at("inspectors.size"), i => page.text_at("inspectors.{i}.{field}"))
+}
+
+// The path that removes this account.
+pub fn account_path(admin: TestClient, name: Str) -> Text {
+  at = list_accounts(admin).find(name) else panic("they aren't listed")
+  "/inspectors/{list_accounts(admin, "id")[at]}"
+}
+
+// Returns the reply's status.
+pub fn remove_account(admin: TestClient, name: Str) -> Int {
+  admin.delete(account_path(admin, name)).status()
+}
+
 // Removes an inspector, and adds another with the same name.
 pub fn namesake(admin: TestClient, name: Str) -> TestClient {
-  listed = admin.get("/inspectors")
-  for i in 0..listed.int_at("inspectors.size") {
-    if listed.text_at("inspectors.{i}.name") == name {
-      expect admin.delete("/inspectors/" + listed.text_at("inspectors.{i}.id")).status() == 204
-    }
-  }
-
+  expect remove_account(admin, name) == 204
   inspector(admin, name)
 }
 
@@ -44,6 +57,23 @@ pub fn controller(admin: TestClient, oven: Str) -> TestClient {
   as_user(oven).with_login(new_key(admin, oven), token_at: "key")
 }
 
+fn with_outcome(
+  take object: json.Writer,
+  lot: Str,
+  loaded: Int,
+  good: Int,
+  scrap: Int,
+  rework: Int,
+) -> Text {
+  object
+    .put("lot", lot)
+    .put("loaded", loaded)
+    .put("good", good)
+    .put("scrap", scrap)
+    .put("rework", rework)
+    .finish()
+}
+
 // One slot of a report, as JSON.
 pub fn slot(
   number: Int,
@@ -53,14 +83,7 @@ pub fn slot(
   scrap: Int = 0,
   rework: Int = 0,
 ) -> Text {
-  json.object()
-    .put("slot", number)
-    .put("lot", lot)
-    .put("loaded", loaded)
-    .put("good", good)
-    .put("scrap", scrap)
-    .put("rework", rework)
-    .finish()
+  with_outcome(json.object().put("slot", number), lot, loaded, good, scrap, rework)
 }
 
 // Adds a `rebake` to the JSON of a slot or a correction. `value` is JSON too.
@@ -82,14 +105,7 @@ pub fn amendment(
   scrap: Int = 0,
   rework: Int = 0,
 ) -> Text {
-  json.object()
-    .put("version", version)
-    .put("lot", lot)
-    .put("loaded", loaded)
-    .put("good", good)
-    .put("scrap", scrap)
-    .put("rework", rework)
-    .finish()
+  with_outcome(json.object().put("version", version), lot, loaded, good, scrap, rework)
 }
 
 // `path` is that of a slot, and the parts that aren't good are scrap.

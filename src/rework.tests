@@ -109,7 +109,7 @@ test "an older correction of counts doesn't stop another inspector from marking 
 
 fn with_rework() -> List<Text> { lot_names(anonymous().get("/lots?show=rework")) }
 
-fn first_slot(run: Str) -> Text { "/ovens/north/runs/{run}/slots/1" }
+fn slot_1_of(run: Str) -> Text { "/ovens/north/runs/{run}/slots/1" }
 
 fn old_records_are_not_rebakes(north: TestClient, ann: TestClient) {
   expect_lot(
@@ -152,7 +152,7 @@ fn an_inspector_marks_a_rebake(north: TestClient, ann: TestClient) {
   events = anonymous().stream("/events")
   expect events.next(100ms).header("event") == "changed"
   expect anonymous().get("/?show=rework").body.contains("<th>M-1</th>")
-  _ = ann.put(first_slot("b3"), with_rebake(amendment(1, "M-1", 8, 7, 1)))
+  _ = ann.put(slot_1_of("b3"), with_rebake(amendment(1, "M-1", 8, 7, 1)))
   expect_lot("M-1", "started=100 rebaked=23 waiting=0 first_pass_bp=8000 final_bp=9700")
   expect events.next(100ms).header("event") == "changed"
   wall = anonymous().get("/?show=rework").body
@@ -165,7 +165,7 @@ fn an_inspector_marks_a_rebake(north: TestClient, ann: TestClient) {
 }
 
 fn a_correction_keeps_the_mark(ann: TestClient) {
-  record = ann.put(first_slot("b3"), amendment(2, "M-1", 8, 6, 2))
+  record = ann.put(slot_1_of("b3"), amendment(2, "M-1", 8, 6, 2))
   expect record.int_at("version") == 3 and record.json_at("rebake") == "true"
   expect record.json_at("correction.reported.rebake") == "false"
   expect_lot("M-1", "final_bp=9600")
@@ -181,7 +181,7 @@ fn a_rebake_arrives_first(north: TestClient) {
 }
 
 fn a_correction_leaves_parts_unmatched(ann: TestClient) {
-  expect ann.put(first_slot("b4"), amendment(1, "M-3", 70, 65, 0, 5)).status() == 200
+  expect ann.put(slot_1_of("b4"), amendment(1, "M-3", 70, 65, 0, 5)).status() == 200
   expect_lot(
     "M-3",
     "good=77 started=70 waiting=0 unmatched=7 yield_bp=9390 first_pass_bp=9285 final_bp=null",
@@ -192,7 +192,7 @@ fn a_correction_leaves_parts_unmatched(ann: TestClient) {
 }
 
 fn a_rebake_moves_to_another_lot(ann: TestClient) {
-  _ = ann.put(first_slot("b5"), amendment(1, "M-2", 12, 12))
+  _ = ann.put(slot_1_of("b5"), amendment(1, "M-2", 12, 12))
   for restarts in [false, true] {
     if restarts {
       kill()
@@ -209,7 +209,7 @@ fn bad_values_are_refused(north: TestClient, ann: TestClient) {
   slots = [with_rebake(slot(1, "M-3", 5, 5)), with_rebake(slot(2, "M-4", 9, 9), `"yes"`)]
   for (refusal, field) in [
     (report(north, "b6", slots), "slots[1].rebake"),
-    (ann.put(first_slot("b4"), with_rebake(amendment(2, "M-3", 70, 65, 0, 5), "1")), "rebake"),
+    (ann.put(slot_1_of("b4"), with_rebake(amendment(2, "M-3", 70, 65, 0, 5), "1")), "rebake"),
     (anonymous().get("/lots?show=scrap"), "show"),
   ] {
     expect refusal.status() == 400 and refusal.text_at("field") == field

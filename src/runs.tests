@@ -1,8 +1,8 @@
 import tasks
 import server/scenarios { anonymous }
 import ./plant {
-  amendment, controller, expect_lot, inspector, log_in, lot_names, report, slot, wall_row,
-  with_rebake, with_server,
+  amendment, controller, expect_lot, first_slot, inspector, log_in, lot_names, report, slot,
+  wall_row, with_rebake, with_server,
 }
 
 with scenarios
@@ -76,8 +76,6 @@ test "only an oven's own key reports its slots, until it's revoked" {
     expect report(south, "r1", [slot(1, "A", 10, 9)]).status() == 201
   })
 }
-
-const first_slot = "/ovens/north/runs/r1/slots/1"
 
 test "a correction replaces its record, and the controller's retry doesn't undo it" {
   with_server(() => {

@@ -1,11 +1,11 @@
 // Passwords, keys and tokens go nowhere, and the slot records are only for those who sign in.
 import server/scenarios { anonymous, as_user, checkpoint, count_writes_containing }
 import server/two_worlds
-import ./plant { controller, correct, inspector, log_in, new_key, report, slot, with_server }
+import ./plant {
+  controller, correct, first_slot, inspector, log_in, new_key, report, slot, with_server,
+}
 
 with scenarios
-
-const first_slot = "/ovens/north/runs/r1/slots/1"
 
 test "no password, key or token is logged or saved, even when a request is refused" {
   with_server(() => {
