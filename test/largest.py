@@ -1,11 +1,10 @@
 #!/usr/bin/env python3
 """Runs the built server at its largest sizes, with ovens posting while boards read."""
 import sys
-import time
 from concurrent.futures import ThreadPoolExecutor
 
 sys.dont_write_bytecode = True
-from support.server import PASSWORD, call, connect, start
+from support.server import call, connect, running_server, timed
 
 RUNS_PER_OVEN = int(sys.argv[1]) if len(sys.argv) > 1 else 3
 OVENS = ["north", "south", "east", "west"]
@@ -36,22 +35,10 @@ def run_oven(oven, key):
         seen = now
 
 
-def timed(what, action):
-    began = time.monotonic()
-    result = action()
-    print(f"{what}: {time.monotonic() - began:.3f} s")
-    return result
-
-
-server = start()
-try:
-    admin = call("POST", "/login", {"name": "admin", "password": PASSWORD})["token"]
-    keys = [
-        call("POST", f"/ovens/{oven}/keys", {"password": PASSWORD}, admin, 201)["key"]
-        for oven in OVENS
-    ]
-    with ThreadPoolExecutor(len(OVENS)) as pool:
-        timed("all the reports", lambda: list(pool.map(run_oven, OVENS, keys)))
+with running_server() as server:
+    keys = [server.new_key(oven) for oven in OVENS]
+    with ThreadPoolExecutor(len(OVENS)) as pool, timed("all the reports"):
+        list(pool.map(run_oven, OVENS, keys))
 
     records = len(OVENS) * RUNS_PER_OVEN * SLOTS_PER_RUN
     big = call("GET", "/lots/big")
@@ -70,28 +57,27 @@ try:
     stream.request("GET", "/events")
     events = stream.getresponse()
     next_change(events)
-    call("PUT", "/ovens/north/runs/0/slots/0", {"version": 1, **outcome("big", 0)}, admin)
+    call("PUT", "/ovens/north/runs/0/slots/0", {"version": 1, **outcome("big", 0)}, server.admin)
     next_change(events)
-    with ThreadPoolExecutor(32) as pool:
-        read_big = lambda _: call("GET", "/lots/big")
-        boards = timed("32 boards after a change", lambda: list(pool.map(read_big, range(32))))
-    big = timed("a kept summary", lambda: call("GET", "/lots/big"))
+    with ThreadPoolExecutor(32) as pool, timed("32 boards after a change"):
+        boards = list(pool.map(lambda _: call("GET", "/lots/big"), range(32)))
+    with timed("a kept summary"):
+        big = call("GET", "/lots/big")
     assert big["good"] == (records - 1) * (MAX_COUNT - 1) and all(b == big for b in boards)
 
     # The longest names, on the longest pages.
     slots = [{"slot": n, **outcome(str(n).rjust(100, "<"), 1)} for n in range(5000)]
     long_run = f"/ovens/north/runs/{'r' * 100}/slots"
     call("POST", long_run, {"slots": slots}, keys[0], 201)
-    assert timed("the longest board", lambda: call("GET", "/?limit=500")).count("<progress") == 500
+    with timed("the longest board"):
+        assert call("GET", "/?limit=500").count("<progress") == 500
     assert len(call("GET", "/lots?limit=500")["lots"]) == 500
     for path in [long_run, "/lots/big/slots"]:
-        assert len(call("GET", f"{path}?limit=500", token=admin)["slots"]) == 500
+        assert len(call("GET", f"{path}?limit=500", token=server.admin)["slots"]) == 500
 
     server.kill()
-    server.wait()
-    server = timed("a restart", start)
+    with timed("a restart"):
+        server.start()
     assert {**call("GET", "/lots/big"), "computed_at": 0} == {**big, "computed_at": 0}
-    server.terminate()
-    assert server.wait(20) == 0, "the server didn't stop cleanly"
-finally:
-    server.kill()
+    server.process.terminate()
+    assert server.process.wait(20) == 0, "the server didn't stop cleanly"

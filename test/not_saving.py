@@ -6,40 +6,26 @@ import shutil
 import socket
 import sys
 import time
-from contextlib import contextmanager
 
 sys.dont_write_bytecode = True
 from support.browser import Tab
-from support.server import PASSWORD, PORT, call, send, start
+from support.server import PORT, call, running_server, send
 
-WARNING = "Reports aren't being saved"
-
-
-@contextmanager
-def new_server(folder, **settings):
-    global key
-    server = start(DATA=folder, **settings)
-    try:
-        admin = call("POST", "/login", {"name": "admin", "password": PASSWORD})["token"]
-        key = call("POST", "/ovens/north/keys", {"password": PASSWORD}, admin, 201)["key"]
-        yield server
-    finally:
-        server.kill()
-        server.wait()
+NOT_SAVING = "Reports aren't being saved"
 
 
-def report(run, size=1):
+def report(key, run, size=1):
     """Reports a run that has a lot of the same name, and returns the status."""
     outcome = {"lot": str(run), "loaded": 10, "good": 9, "scrap": 1, "rework": 0}
     slots = [{"slot": n, **outcome} for n in range(size)]
     return send("POST", f"/ovens/north/runs/{run}/slots", {"slots": slots}, key)[0]
 
 
-def report_until_refused(size):
+def report_until_refused(key, size):
     """A report whose outcome is unknown may be saved after all, so this goes on until one isn't."""
     for number in range(10_000):
         run = str(number).zfill(100)  # Long names fill memory sooner.
-        if (status := report(run, size)) != 201:
+        if (status := report(key, run, size)) != 201:
             time.sleep(1)
             if send("GET", f"/lots/{run}")[0] == 404:
                 return status
@@ -49,40 +35,42 @@ def report_until_refused(size):
 def expect_alarm(is_on):
     time.sleep(1)
     call("GET", "/healthz", status=503 if is_on else 200)
-    assert (WARNING in call("GET", "/?limit=2")) == is_on
+    assert (NOT_SAVING in call("GET", "/?limit=2")) == is_on
 
 
 def screen(tab):
     """The warning and the final yields, from top to bottom."""
-    texts = [each.text if each.tag == "b" else WARNING if WARNING in each.text else None for each in tab.shown()]
-    return [text for text in texts if text]
+    shown = [each for each in tab.shown() if each.tag == "b" or NOT_SAVING in each.text]
+    return [each.text if each.tag == "b" else NOT_SAVING for each in shown]
 
 
 def an_open_wall_follows_a_limit_on_files():
-    with new_server("limited") as server:
-        assert report(1) == 201
+    with running_server(DATA="limited") as server:
+        key = server.new_key("north")
+        assert report(key, 1) == 201
         tab = Tab("/")
         assert tab.hear() == "changed" and screen(tab) == ["9000"]
 
-        limits = resource.prlimit(server.pid, resource.RLIMIT_FSIZE)
-        resource.prlimit(server.pid, resource.RLIMIT_FSIZE, (1, limits[1]))
-        assert report(2) == 507
+        limits = resource.prlimit(server.process.pid, resource.RLIMIT_FSIZE)
+        resource.prlimit(server.process.pid, resource.RLIMIT_FSIZE, (1, limits[1]))
+        assert report(key, 2) == 507
         expect_alarm(True)
         tab.wait(15_000)
-        assert screen(tab) == [WARNING, "9000"]
+        assert screen(tab) == [NOT_SAVING, "9000"]
 
-        resource.prlimit(server.pid, resource.RLIMIT_FSIZE, limits)
-        assert report(2) == 201
+        resource.prlimit(server.process.pid, resource.RLIMIT_FSIZE, limits)
+        assert report(key, 2) == 201
         assert tab.hear() == "changed" and screen(tab) == ["9000", "9000"]
         expect_alarm(False)
 
 
 def the_data_folder_is_replaced():
-    with new_server("replaced"):
+    with running_server(DATA="replaced") as server:
+        key = server.new_key("north")
         os.rename("replaced", "original")
         shutil.copytree("original", "replaced")
         time.sleep(1)
-        assert report_until_refused(1) == 503
+        assert report_until_refused(key, 1) == 503
         expect_alarm(True)
 
 
@@ -90,14 +78,14 @@ def memory_fills():
     """The store refuses a short report. A long one is stopped part way, so its handler never learns of
     that, and its status depends on where it was."""
     for size, statuses in [(200, [507]), (6_000, [500, 503, 507])]:
-        with new_server(f"memory-{size}", STET_MEMORY="64M"):
-            status = report_until_refused(size)
+        with running_server(DATA=f"memory-{size}", STET_MEMORY="64M") as server:
+            status = report_until_refused(server.new_key("north"), size)
             assert status in statuses, status
             expect_alarm(True)
 
 
 def a_strangers_bad_http_starts_no_alarm():
-    with new_server("odd"):
+    with running_server(DATA="odd"):
         for version, header, status in [("2.5", "accept: */*", 505), ("1.1", "transfer-encoding: gzip, chunked", 501)]:
             with socket.create_connection(("127.0.0.1", PORT), 60) as connection:
                 head = f"POST /ovens/north/runs/1/slots HTTP/{version}\r\nhost: 127.0.0.1\r\n{header}\r\n\r\n"

@@ -5,22 +5,11 @@ import sys
 
 sys.dont_write_bytecode = True
 from support.browser import Tab, get
-from support.server import PASSWORD, call, start
+from support.server import call, running_server
 
 SLOTS = "/ovens/north/runs/r1/slots"
-WARNING = "the warning, and no figures"
+FIGURES_HIDDEN = "the notice that the server can't be reached, and no figures"
 versions = itertools.count(1)
-
-
-def kill():
-    server.kill()
-    server.wait()
-
-
-def restart():
-    global server
-    kill()
-    server = start()
 
 
 def outcome(lot, good):
@@ -28,7 +17,7 @@ def outcome(lot, good):
 
 
 def set_yield(points):
-    call("PUT", f"{SLOTS}/1", {"version": next(versions), **outcome("A", points)}, admin)
+    call("PUT", f"{SLOTS}/1", {"version": next(versions), **outcome("A", points)}, server.admin)
 
 
 def screen(tab):
@@ -36,7 +25,7 @@ def screen(tab):
     yields = [int(each.text) for each in tab.shown() if each.tag == "b"]
     if any(each.attributes.get("role") == "alert" for each in tab.shown()):
         assert yields == [], yields
-        return WARNING
+        return FIGURES_HIDDEN
     return yields
 
 
@@ -85,7 +74,7 @@ def a_failed_read_hides_the_figures_until_one_works():
     for status, page in [(502, "<main>Bad gateway</main>"), (200, "<p>Sign in to the wifi</p>")]:
         tab.proxy_error = (status, page)
         set_yield(51)
-        assert tab.hear() == "changed" and screen(tab) == WARNING
+        assert tab.hear() == "changed" and screen(tab) == FIGURES_HIDDEN
         tab.proxy_error = None
         tab.wait(15_000)
         assert screen(tab) == [51]
@@ -99,7 +88,7 @@ def a_read_that_takes_ten_seconds_hides_the_figures():
     tab.wait(9_999)
     assert screen(tab) == [60]
     tab.wait(1)
-    assert screen(tab) == WARNING
+    assert screen(tab) == FIGURES_HIDDEN
 
     # Its reply comes at last, after a later one.
     tab.is_holding_replies = False
@@ -120,11 +109,11 @@ def a_silent_stream_delays_a_change_by_at_most_15_seconds():
 
 def a_board_hides_its_figures_while_the_server_is_down():
     tab = open_board(80)
-    kill()
+    server.kill()
     for _ in range(2):
         tab.wait(2_000)
-        assert tab.hear() == "error" and screen(tab) == WARNING
-    restart()
+        assert tab.hear() == "error" and screen(tab) == FIGURES_HIDDEN
+    server.start()
     tab.wait(2_000)
     assert tab.hear() == "changed" and screen(tab) == [80]
     set_yield(81)
@@ -167,14 +156,12 @@ def a_board_follows_a_correction_of_several_slots():
     tab = Tab("/?show=rework")
     assert tab.hear() == "changed" and screen(tab) == []
     for rebake, shown in [(False, [9_090]), (True, [])]:
-        call("POST", "/ovens/north/runs/r1/corrections", {"slots": [4, 5], "rebake": rebake}, admin)
+        call("POST", "/ovens/north/runs/r1/corrections", {"slots": [4, 5], "rebake": rebake}, server.admin)
         assert tab.hear() == "changed" and screen(tab) == shown
 
 
-server = start()
-try:
-    admin = call("POST", "/login", {"name": "admin", "password": PASSWORD})["token"]
-    key = call("POST", "/ovens/north/keys", {"password": PASSWORD}, admin, 201)["key"]
+with running_server() as server:
+    key = server.new_key("north")
     call("POST", SLOTS, {"slots": [{"slot": 1, **outcome("A", 0)}]}, key, 201)
     for case in [
         the_content_policy_lets_the_script_work,
@@ -191,7 +178,5 @@ try:
         a_board_follows_a_correction_of_several_slots,
     ]:
         print(case.__name__)
-        restart()  # This ends the streams of the case before.
+        server.restart()  # This ends the streams of the case before.
         case()
-finally:
-    kill()

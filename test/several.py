@@ -1,11 +1,10 @@
 #!/usr/bin/env python3
 """Corrects as many slots as one request can list, with the longest names, in the built server."""
 import sys
-import time
 from concurrent.futures import ThreadPoolExecutor
 
 sys.dont_write_bytecode = True
-from support.server import PASSWORD, call, start
+from support.server import call, running_server, timed
 
 MAX_BODY = 128 << 10
 SLOTS = 23_670  # Their numbers all but fill that.
@@ -15,16 +14,12 @@ LOT = "N" * 100
 
 
 def correct(status=200, pad_to=MAX_BODY, slots=range(SLOTS), **labels):
-    began = time.monotonic()
-    reply = call("POST", f"{RUN}/corrections", {"slots": list(slots), **labels}, admin, status, pad_to)
-    print(f"{status} for {' and '.join(labels)}: {time.monotonic() - began:.3f} s")
-    return reply
+    with timed(f"{status} for {' and '.join(labels)}"):
+        return call("POST", f"{RUN}/corrections", {"slots": list(slots), **labels}, server.admin, status, pad_to)
 
 
-server = start()
-try:
-    admin = call("POST", "/login", {"name": "admin", "password": PASSWORD})["token"]
-    key = call("POST", f"/ovens/{OVEN}/keys", {"password": PASSWORD}, admin, 201)["key"]
+with running_server() as server:
+    key = server.new_key(OVEN)
 
     # Each slot starts in a lot of its own, so that they all have to leave the board.
     counts = {"loaded": 10, "good": 7, "scrap": 2, "rework": 1}
@@ -45,10 +40,6 @@ try:
     assert moved == [(n, LOT, 2) for n in range(SLOTS)]
     correct(rebake=True)
 
-    server.kill()
-    server.wait()
-    server = start()
+    server.restart()
     [lot] = call("GET", "/lots")["lots"]
     assert (lot["lot"], lot["rebaked"], lot["good"]) == (LOT, SLOTS * 10, SLOTS * 7), lot
-finally:
-    server.kill()

@@ -5,7 +5,7 @@ import time
 from datetime import datetime, timezone
 
 sys.dont_write_bytecode = True
-from support.server import PASSWORD, call, start
+from support.server import call, running_server, timed
 
 LOTS = 1_000
 RUNS = 40
@@ -20,15 +20,8 @@ def record(number):
     return {"lot": lot, "loaded": 1, "good": 1, "scrap": 0, "rework": 0, "rebake": True}
 
 
-def timed(path):
-    began = time.monotonic()
-    return call("GET", path), time.monotonic() - began
-
-
-server = start()
-try:
-    admin = call("POST", "/login", {"name": "admin", "password": PASSWORD})["token"]
-    key = call("POST", "/ovens/north/keys", {"password": PASSWORD}, admin, 201)["key"]
+with running_server() as server:
+    key = server.new_key("north")
 
     # The two lots to find are the oldest, so every other lot is passed over first.
     oldest = [{"slot": 0, **record(0), "lot": "waiting"}, {"slot": 1, **record(LOTS), "lot": "unmatched"}]
@@ -38,14 +31,12 @@ try:
         call("POST", f"/ovens/north/runs/{run}/slots", {"slots": slots}, key, 201)
 
     # After a restart, no summary is cached.
-    server.kill()
-    server.wait()
-    server = start()
-    page, seconds = timed("/lots?show=rework")
-    print(f"the first page of rework: {seconds:.3f} s")
+    server.restart()
+    with timed("the first page of rework"):
+        page = call("GET", "/lots?show=rework")
     assert [lot["lot"] for lot in page["lots"]] == ["unmatched", "waiting"] and page["next"] is None, page
-    wall, seconds = timed("/?show=rework")
-    print(f"its wall: {seconds:.3f} s")
+    with timed("its wall"):
+        wall = call("GET", "/?show=rework")
     assert wall.count("<tr>") == 3 and "1 unmatched" in wall, wall
 
     # Finding them worked out no other lot's summary, which is what would make the page slow.
@@ -59,8 +50,6 @@ try:
     # The longest page of rework, with none of its summaries cached.
     slots = [{"slot": n, **record(n)} for n in range(LOTS)]
     call("POST", "/ovens/north/runs/last/slots", {"slots": slots}, key, 201)
-    wall, seconds = timed("/?show=rework&limit=500")
-    print(f"the longest wall of rework: {seconds:.3f} s")
+    with timed("the longest wall of rework"):
+        wall = call("GET", "/?show=rework&limit=500")
     assert wall.count("<progress") == 500
-finally:
-    server.kill()

@@ -1,18 +1,58 @@
-"""Starts the built server, and calls it."""
+"""Runs the built server, calls it and times it."""
 import http.client
 import json
 import os
 import subprocess
+import time
+from contextlib import contextmanager
 
 PORT = int(os.environ["PORT"])
 PASSWORD = "a long password"
 
 
-def start(**settings):
-    env = dict(os.environ, ADMIN_NAME="admin", ADMIN_PASSWORD=PASSWORD, **settings)
-    server = subprocess.Popen([os.environ["PROGRAM"]], env=env, stdout=subprocess.PIPE)
-    assert server.stdout.readline(), "the server didn't start"
-    return server
+class Server:
+    """The built server's process. `admin` is the admin's token, which lasts through restarts."""
+
+    def __init__(self, settings):
+        self.env = dict(os.environ, ADMIN_NAME="admin", ADMIN_PASSWORD=PASSWORD, **settings)
+        self.process = None
+        self.admin = None
+
+    def start(self):
+        self.process = subprocess.Popen([os.environ["PROGRAM"]], env=self.env, stdout=subprocess.PIPE)
+        assert self.process.stdout.readline(), "the server didn't start"
+
+    def kill(self):
+        if self.process:
+            self.process.kill()
+            self.process.wait()
+
+    def restart(self):
+        self.kill()
+        self.start()
+
+    def new_key(self, oven):
+        return call("POST", f"/ovens/{oven}/keys", {"password": PASSWORD}, self.admin, 201)["key"]
+
+
+@contextmanager
+def running_server(**settings):
+    """Starts a server and logs its admin in, and kills it however the block ends."""
+    server = Server(settings)
+    try:
+        server.start()
+        server.admin = call("POST", "/login", {"name": "admin", "password": PASSWORD})["token"]
+        yield server
+    finally:
+        server.kill()
+
+
+@contextmanager
+def timed(what):
+    """Prints how long the block took."""
+    began = time.monotonic()
+    yield
+    print(f"{what}: {time.monotonic() - began:.3f} s")
 
 
 def connect():
