@@ -1,56 +1,22 @@
 // Data from before new names were checked may have names that would now be refused.
 import json
-import server/rules
-import server/saved_state { Tx }
 import server/scenarios { anonymous }
-import server/store
-import ./main
+import ./old_data { OutcomeBeforeRebakes, RecordBeforeRebakes, saved_at, with_data_before_rebakes }
 import ./plant { controller, correct, log_in, new_key, report, slot }
-import ./slots { Outcome, SlotId, SlotRecord }
-import ./state { Lot, LotIndexes, Oven, SlotIndexes }
-import ./names
+import ./slots { SlotId }
 
 with scenarios
-
-// The same tables as State's, with no rules.
-type OldState {
-  ovens: store.Table<Text, Oven> = store.Table(),
-  slots: store.Table<SlotId, SlotRecord, store.InMemory, SlotIndexes> = store.Table(),
-  lots: store.Table<Text, Lot, store.InMemory, LotIndexes> = store.Table(),
-  revision: Int = 0,
-}
-
-OldState is store.Tables
-
-OldState is saved_state.Stored {
-  keeps_members = true
-  fn rules(_before: OldState, _after: OldState, edit _tx: Tx) {}
-}
 
 const old_oven = "north\u{a0}"
 const old_run = "r1\u{a0}"
 
-fn save_old_data(lot: names.Name) {
-  database = saved_state.Database<OldState>.new()
-  with saved_state.Store = database.open() {
-    database.change(rules.no_caller(), (state, tx) => {
-      outcome = Outcome { lot, loaded: 10, good: 9, scrap: 0, rework: 0 }
-      state.ovens.put(old_oven, Oven { added_at: tx.now })
-      state.slots.put((old_oven, old_run, 1), SlotRecord { outcome, reported_at: tx.now })
-      state.lots.put(lot, Lot { revision: 1 })
-      state.revision = 1
-    })
-  }
-}
-
 // Slot 1 of the old run has 9 good parts of 10, in this lot.
-fn with_old_lot(lot: names.Name, scene: fn()) {
-  scenarios.run(
-    () => {
-      save_old_data(lot) catch _ { return 1 }
-      main.main()
-    },
-    settings: ["ADMIN_NAME=admin", "ADMIN_PASSWORD=admin password"],
+fn with_old_lot(lot: Str, scene: fn()) {
+  id: SlotId = (old_oven, old_run, 1)
+  outcome = OutcomeBeforeRebakes { lot, loaded: 10, good: 9, scrap: 0, rework: 0 }
+  with_data_before_rebakes(
+    lot,
+    [(id, RecordBeforeRebakes { outcome, reported_at: saved_at })],
     scene,
   )
 }
@@ -58,7 +24,7 @@ fn with_old_lot(lot: names.Name, scene: fn()) {
 fn first_slot_to(lot: Str) -> Text { `{"slots":[1],"lot":` + json.quote(lot) + "}" }
 
 test "an oven, a run and a lot that are in use go on working" {
-  lot: names.Name = each("L-7\u{200b}", "A/slots")
+  lot = each("L-7\u{200b}", "A/slots")
   with_old_lot(lot, () => {
     admin = log_in("admin")
     (oven, run) = (old_oven.percent_encode(), old_run.percent_encode())
@@ -77,7 +43,7 @@ test "an oven, a run and a lot that are in use go on working" {
 }
 
 test "once such a lot is emptied, a retry still passes, and nothing else brings it back" {
-  lot: names.Name = each("L-7\u{200b}", "A/slots")
+  lot = each("L-7\u{200b}", "A/slots")
   with_old_lot(lot, () => {
     admin = log_in("admin")
     (oven, run) = (old_oven.percent_encode(), old_run.percent_encode())

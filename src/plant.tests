@@ -3,11 +3,10 @@ import json
 import server/scenarios { Reply, TestClient, anonymous, as_user }
 import ./main
 
+pub const admin_settings: List<Str> = ["ADMIN_NAME=admin", "ADMIN_PASSWORD=admin password"]
 pub const first_slot = "/ovens/north/runs/r1/slots/1"
 
-pub fn with_server(scene: fn()) {
-  scenarios.run(main.main, settings: ["ADMIN_NAME=admin", "ADMIN_PASSWORD=admin password"], scene)
-}
+pub fn with_server(scene: fn()) { scenarios.run(main.main, settings: admin_settings, scene) }
 
 pub fn log_in(name: Str) -> TestClient {
   as_user(name)

@@ -1,110 +1,66 @@
 // The cases of the tickets "Follow rework back through the ovens" and "Correct several slots of a
 // run at once". Each goes on from the one before, and the first starts on data that was saved
 // before there were rebakes.
-import server/rules
-import server/saved_state { Tx }
 import server/scenarios { TestClient, anonymous, kill, start }
-import server/store
-import ./main
+import ./old_data {
+  CorrectionBeforeRebakes, OutcomeBeforeRebakes, RecordBeforeRebakes, saved_at,
+  with_data_before_rebakes,
+}
 import ./plant {
   amendment, controller, correct_several, expect_lot, inspector, log_in, lot_names, report, slot,
   with_rebake,
 }
 import ./slots { SlotId }
-import ./state { Lot, LotIndexes, Oven }
 
 with scenarios
 
-data OldOutcome { lot: Text, loaded: Int, good: Int, scrap: Int, rework: Int }
-data OldCorrection { by: Text, at: Moment, reported: OldOutcome }
-
-data OldRecord {
-  outcome: OldOutcome,
-  reported_at: Moment,
-  version: Int = 1,
-  correction: OldCorrection? = none,
-}
-
-type OldState {
-  ovens: store.Table<Text, Oven> = store.Table(),
-  slots: store.Table<SlotId, OldRecord> = store.Table(),
-  lots: store.Table<Text, Lot, store.InMemory, LotIndexes> = store.Table(),
-  revision: Int = 0,
-}
-
-OldState is store.Tables
-
-OldState is saved_state.Stored {
-  keeps_members = true
-  fn rules(_before: OldState, _after: OldState, edit _tx: Tx) {}
-}
-
-fn save_old_data() {
-  database = saved_state.Database<OldState>.new()
-  with saved_state.Store = database.open() {
-    database.change(rules.no_caller(), (state, tx) => {
-      reported = OldOutcome { lot: "L-7", loaded: 30, good: 28, scrap: 1, rework: 1 }
-      state.slots.put(("north", "r1", 1), OldRecord {
-        outcome: OldOutcome { ..reported, good: 20, scrap: 9 },
-        reported_at: tx.now,
-        version: 2,
-        correction: OldCorrection { by: "ann", at: tx.now, reported },
-      })
-
-      outcome = OldOutcome { lot: "L-7", loaded: 10, good: 10, scrap: 0, rework: 0 }
-      state.slots.put(("north", "r2", 1), OldRecord { outcome, reported_at: tx.now })
-      state.ovens.put("north", Oven { added_at: tx.now })
-      state.lots.put("L-7", Lot { revision: 3 })
-      state.revision = 3
-    })
-  }
-}
-
-// With OLD set, the start saves the old data first.
-fn old_main() -> u8 {
-  if Env.get("OLD") == "1" {
-    save_old_data() catch _ { return 1 }
+// L-7 has slot 1 of r1, whose counts Ann corrected, and slot 1 of r2.
+fn with_old_lot(scene: fn()) {
+  reported = OutcomeBeforeRebakes { lot: "L-7", loaded: 30, good: 28, scrap: 1, rework: 1 }
+  corrected = RecordBeforeRebakes {
+    outcome: OutcomeBeforeRebakes { ..reported, good: 20, scrap: 9 },
+    reported_at: saved_at,
+    version: 2,
+    correction: CorrectionBeforeRebakes { by: "ann", at: saved_at, reported },
   }
 
-  main.main()
+  outcome = OutcomeBeforeRebakes { lot: "L-7", loaded: 10, good: 10, scrap: 0, rework: 0 }
+  records: List<(SlotId, RecordBeforeRebakes)> = [
+    (("north", "r1", 1), corrected),
+    (("north", "r2", 1), RecordBeforeRebakes { outcome, reported_at: saved_at }),
+  ]
+
+  with_data_before_rebakes("L-7", records, scene)
 }
 
 test "rework is followed back through the ovens, starting from older data" {
-  scenarios.run(
-    old_main,
-    settings: ["ADMIN_NAME=admin", "ADMIN_PASSWORD=admin password", "OLD=1"],
-    () => {
-      admin = log_in("admin")
-      (north, ann) = (controller(admin, "north"), inspector(admin, "ann"))
-      old_records_are_not_rebakes(north, ann)
-      a_rebake_counts_once(north)
-      an_inspector_marks_a_rebake(north, ann)
-      a_correction_keeps_the_mark(ann)
-      a_rebake_arrives_first(north)
-      a_correction_leaves_parts_unmatched(ann)
-      a_rebake_moves_to_another_lot(ann)
-      bad_values_are_refused(north, ann)
+  with_old_lot(() => {
+    admin = log_in("admin")
+    (north, ann) = (controller(admin, "north"), inspector(admin, "ann"))
+    old_records_are_not_rebakes(north, ann)
+    a_rebake_counts_once(north)
+    an_inspector_marks_a_rebake(north, ann)
+    a_correction_keeps_the_mark(ann)
+    a_rebake_arrives_first(north)
+    a_correction_leaves_parts_unmatched(ann)
+    a_rebake_moves_to_another_lot(ann)
+    bad_values_are_refused(north, ann)
 
-      a_mistyped_lot_is_corrected(north, ann)
-      several_rebakes_are_marked(north, ann)
-      retries_undo_nothing(north)
-      lot_and_rebake_change_together(north, ann)
-      a_moved_rebake_keeps_its_mark(north, ann)
-      bad_corrections_are_refused(north, ann)
-    },
-  )
+    a_mistyped_lot_is_corrected(north, ann)
+    several_rebakes_are_marked(north, ann)
+    retries_undo_nothing(north)
+    lot_and_rebake_change_together(north, ann)
+    a_moved_rebake_keeps_its_mark(north, ann)
+    bad_corrections_are_refused(north, ann)
+  })
 }
 
 test "an older correction of counts doesn't stop another inspector from marking a rebake" {
-  scenarios.run(
-    old_main,
-    settings: ["ADMIN_NAME=admin", "ADMIN_PASSWORD=admin password", "OLD=1"],
-    () => {
-      reply = correct_several(log_in("admin"), "r1", `{"slots":[1],"rebake":true}`)
-      expect reply.contains(`"good":20,"scrap":9,"rework":1,"rebake":true,"version":3`)
-      expect reply.int_at("slots.0.correction.reported.good") == 28
-    },
-  )
+  with_old_lot(() => {
+    reply = correct_several(log_in("admin"), "r1", `{"slots":[1],"rebake":true}`)
+    expect reply.contains(`"good":20,"scrap":9,"rework":1,"rebake":true,"version":3`)
+    expect reply.int_at("slots.0.correction.reported.good") == 28
+  })
 }
 
 fn with_rework() -> List<Text> { lot_names(anonymous().get("/lots?show=rework")) }
@@ -196,7 +152,7 @@ fn a_rebake_moves_to_another_lot(ann: TestClient) {
   for restarts in [false, true] {
     if restarts {
       kill()
-      start(["OLD=0"])
+      start([])
     }
 
     expect_lot("M-3", "waiting=5 first_pass_bp=9285 final_bp=9285")
@@ -281,7 +237,7 @@ fn a_moved_rebake_keeps_its_mark(north: TestClient, ann: TestClient) {
   for restarts in [false, true] {
     if restarts {
       kill()
-      start(["OLD=0"])
+      start([])
     }
 
     expect ann.get("/ovens/north/runs/c4/slots").json_at("slots.0.rebake") == "true"
