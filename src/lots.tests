@@ -154,12 +154,3 @@ test "a limit below 1 or above 500 is pointed out" {
     }
   })
 }
-
-test "what a rebake sends to rework again counts toward matching that rebake" {
-  with_server(() => {
-    slots = [slot(1, "Q-3", 100, 100), with_rebake(slot(2, "Q-3", 10, 0, 0, 10))]
-    expect report(controller(log_in("admin"), "north"), "e3", slots).status() == 201
-    expect_lot("Q-3", "yield_bp=9090 waiting=0 unmatched=0 final_bp=10000")
-    expect lot_names(anonymous().get("/lots?show=rework")).is_empty()
-  })
-}

@@ -6,7 +6,7 @@
 // - The one that checked new names (eb9001f, 0001) saved the same. Like the first, it gave every
 //   admin role 1. admins.tests covers that, since server/members saves the accounts.
 // - The one that put admins in order (794bd17, 0001) was the last to save that record, which
-//   rework.tests covers.
+//   old_rebakes.tests covers.
 // - The one that added rebakes (f384a7c, 0003) saved nothing about who had seen a correction. Its
 //   record is a RecordBeforeAccounts with no `known_to`.
 // - The one that corrected several slots (0ff2f97, 0004) saved their names in `known_to`.

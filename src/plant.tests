@@ -8,6 +8,14 @@ pub const first_slot = "/ovens/north/runs/r1/slots/1"
 
 pub fn with_server(scene: fn()) { scenarios.run(main.main, settings: admin_settings, scene) }
 
+// The scene is given north's controller, and an inspector called Ann.
+pub fn with_plant(scene: fn(TestClient, TestClient)) {
+  with_server(() => {
+    admin = log_in("admin")
+    scene(controller(admin, "north"), inspector(admin, "ann"))
+  })
+}
+
 pub fn log_in(name: Str) -> TestClient {
   as_user(name)
     .with_login(anonymous().post("/login", "name={name}&password={name}+password", :form))

@@ -1,8 +1,8 @@
 // Correcting several slots of a run at once.
-import server/scenarios { Reply, TestClient, kill, start }
+import server/scenarios { Reply, TestClient, anonymous, kill, start }
 import ./plant {
-  amendment, controller, correct_several, expect_lot, inspector, log_in, namesake, report, slot,
-  with_rebake, with_server,
+  amendment, controller, correct_several, expect_lot, inspector, log_in, lot_names, namesake,
+  report, slot, with_plant, with_rebake, with_server,
 }
 
 with scenarios
@@ -16,6 +16,130 @@ fn with_run(scene: fn(TestClient, TestClient)) {
     slots = [slot(1, "A", 10, 6, 1, 2), slot(2, "A", 20, 20), slot(10, "A", 30, 30)]
     expect report(controller(admin, "north"), "r1", slots).status() == 201
     scene(inspector(admin, "ann"), inspector(admin, "bo"))
+  })
+}
+
+// N-11 is a mistake for N-1.
+fn run_c1() -> List<Text> {
+  [slot(1, "N-1", 40, 30, 2, 8), slot(2, "N-11", 40, 36, 0, 4), slot(3, "N-11", 20, 19, 1)]
+}
+
+// N-1's slots are rebakes that aren't marked.
+fn run_c2() -> List<Text> {
+  [slot(1, "N-1", 8, 7, 1), slot(2, "N-1", 4, 4), slot(3, "N-2", 50, 50)]
+}
+
+test "a mistyped lot is corrected, and leaves the board" {
+  with_plant((north, ann) => {
+    _ = report(north, "c1", run_c1())
+    reply = correct_several(ann, "c1", `{"slots": [3, 2], "lot": "N-1"}`)
+    expect reply.status() == 200 and reply.int_at("slots.size") == 2
+    for i, fields in [
+      `"slot":2,"lot":"N-1","loaded":40,"good":36,"scrap":0,"rework":4,"rebake":false,"version":2`,
+      `"slot":3,"lot":"N-1","loaded":20,"good":19,"scrap":1,"rework":0,"rebake":false,"version":2`,
+    ] {
+      expect reply.json_at("slots.{i}").contains(fields)
+      expect reply.text_at("slots.{i}.correction.by") == "ann"
+      expect reply.text_at("slots.{i}.correction.reported.lot") == "N-11"
+    }
+
+    expect ann.get("/ovens/north/runs/c1/slots").int_at("slots.0.version") == 1
+    expect anonymous().get("/lots/N-11").status() == 404
+    expect_lot("N-1", "started=100 waiting=12 first_pass_bp=8500 final_bp=8500")
+  })
+}
+
+test "marking several rebakes tells the wall, and keeps another lot's summary" {
+  with_plant((north, ann) => {
+    _ = report(north, "c1", run_c1())
+    _ = correct_several(ann, "c1", `{"slots": [3, 2], "lot": "N-1"}`)
+    expect_lot("N-1", "started=100")
+    _ = report(north, "c2", run_c2())
+    expect_lot("N-1", "started=112 final_bp=8571")
+    revision = anonymous().get("/lots/N-2").int_at("revision")
+
+    events = anonymous().stream("/events")
+    expect events.next(100ms).header("event") == "changed"
+    expect anonymous().get("/?show=rework").body.contains("<th>N-1</th>")
+    expect correct_several(ann, "c2", `{"slots": [1, 2], "rebake": true}`).status() == 200
+    expect_lot("N-1", "started=100 rebaked=12 waiting=0 first_pass_bp=8500 final_bp=9600")
+    expect events.next(100ms).header("event") == "changed"
+    expect not anonymous().get("/?show=rework").body.contains("<th>N-1</th>")
+    events.close()
+    expect_lot("N-2", "revision={revision}")
+  })
+}
+
+test "the controller's retries don't undo it" {
+  with_plant((north, ann) => {
+    _ = report(north, "c1", run_c1())
+    _ = correct_several(ann, "c1", `{"slots": [3, 2], "lot": "N-1"}`)
+    _ = report(north, "c2", run_c2())
+    _ = correct_several(ann, "c2", `{"slots": [1, 2], "rebake": true}`)
+    for retry in [report(north, "c1", run_c1()), report(north, "c2", run_c2())] {
+      expect retry.status() == 200 and retry.int_at("repeated") == 3
+    }
+
+    expect_lot("N-1", "final_bp=9600")
+  })
+}
+
+test "a lot and a rebake change together" {
+  with_plant((north, ann) => {
+    _ = report(north, "b4", [slot(1, "M-3", 70, 65, 0, 5)])
+    expect_lot("M-3", "waiting=5")
+    _ = report(north, "c3", [slot(1, "M-33", 5, 4, 1)])
+    _ = correct_several(ann, "c3", `{"slots": [1], "lot": "M-3", "rebake": true}`)
+    expect not lot_names(anonymous().get("/lots")).has("M-33")
+    expect_lot("M-3", "started=70 waiting=0 first_pass_bp=9285 final_bp=9857")
+  })
+}
+
+test "a moved rebake keeps its mark, and after a restart" {
+  with_plant((north, ann) => {
+    _ = report(north, "b1", [slot(1, "M-1", 100, 80, 0, 20), with_rebake(slot(2, "M-1", 20, 20))])
+    _ = report(north, "c2", run_c2())
+    expect_lot("M-1", "unmatched=0")
+    expect_lot("N-2", "unmatched=0")
+
+    _ = report(north, "c4", [with_rebake(slot(1, "N-2", 6, 6))])
+    expect correct_several(ann, "c4", `{"slots": [1], "lot": "M-1"}`).status() == 200
+    for restarts in [false, true] {
+      if restarts {
+        kill()
+        start([])
+      }
+
+      expect ann.get("/ovens/north/runs/c4/slots").json_at("slots.0.rebake") == "true"
+      expect_lot("M-1", "unmatched=6 final_bp=null")
+      expect_lot("N-2", "unmatched=0 final_bp=10000")
+    }
+  })
+}
+
+test "it needs an inspector, slots that have records, and a good lot or rebake" {
+  with_plant((north, ann) => {
+    _ = report(north, "c2", run_c2())
+    missing = correct_several(ann, "c2", `{"slots": [3, 9], "lot": "N-3"}`)
+    expect missing.status() == 404 and missing.text_at("message").contains("9")
+    for (body, at, expected) in [
+      (`{"slots": [3, 3], "lot": "N-3"}`, "error", "duplicate_slot"),
+      (`{"slots": [], "lot": "N-3"}`, "error", "bad_request"),
+      (`{"slots": [3]}`, "error", "bad_request"),
+      (`{"slots": [3], "lot": "N-3/slots"}`, "field", "lot"),
+      (`{"slots": [3], "rebake": "yes"}`, "field", "rebake"),
+    ] {
+      refusal = correct_several(ann, "c2", body)
+      expect refusal.status() == 400 and refusal.text_at(at) == expected
+    }
+
+    for client in [north, anonymous()] {
+      expect correct_several(client, "c2", `{"slots": [3], "lot": "N-3"}`).status() == 401
+    }
+
+    records = ann.get("/ovens/north/runs/c2/slots")
+    expect records.text_at("slots.2.lot") == "N-2" and records.int_at("slots.2.version") == 1
+    expect anonymous().get("/lots/N-3").status() == 404
   })
 }
 
