@@ -11,9 +11,11 @@ import server/members
 import server/saved_state
 import ./access
 import ./accounts
+import ./corrections
 import ./lots
 import ./ovens
-import ./runs
+import ./records
+import ./reports
 import ./saving
 import ./state { State, database }
 import ./wall
@@ -27,7 +29,9 @@ claim before summaries.current(_, state, _) inside http.run_route {
 fn add_routes(edit router: http.Router<Text>) {
   accounts.add_routes(edit router)
   ovens.add_routes(edit router)
-  runs.add_routes(edit router)
+  records.add_routes(edit router)
+  corrections.add_routes(edit router)
+  reports.add_routes(edit router)
   lots.add_routes(edit router)
   wall.add_routes(edit router)
   router.health("/healthz", () => not saving.has_stopped(database.state()))

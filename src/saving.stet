@@ -2,7 +2,6 @@
 // since it's needed just when nothing can be saved.
 import error
 import server/http
-import ./runs
 import ./state { State, database }
 
 // `revision` is the State's when a report or a correction last couldn't be saved. Each one that's
@@ -29,9 +28,16 @@ pub fn has_stopped(state: State) -> Bool { Alarm.is_on_at(state.revision) }
 // The server calls this for every failure. A `catch` in the handlers wouldn't do, since a request
 // that runs out of memory is stopped without reaching it.
 pub fn note_failure(request: http.Request, failure: error.Error) {
-  if runs.changes_records(request) and is_failure_to_save(failure) {
+  if is_report_or_correction(request) and is_failure_to_save(failure) {
     Alarm.raise(database.state().revision)
   }
+}
+
+// A failure comes with its request, and not its handler, so the route's pattern is all there is to
+// go by. A record belongs to a run, so the routes that write under a run's path are just those that
+// change records. A new one has to go there too, or nobody is warned when it can't save.
+fn is_report_or_correction(request: http.Request) -> Bool {
+  request.may_write() and request.route().starts_with("/ovens/:oven/runs/")
 }
 
 // Anyone can get a 5xx from the server's checks, by sending odd HTTP or too many requests, and a

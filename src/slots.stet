@@ -1,6 +1,7 @@
 // What is recorded about one slot of one oven run.
 part proofs/slots
 
+import error
 import json { Json }
 import ./access { Person }
 import ./names { Name }
@@ -10,6 +11,14 @@ pub type SlotNumber = Int where 0 <= it <= 1_000_000
 
 // An oven, a run and a slot. Each oven names its own runs, so two ovens may use the same name.
 pub type SlotId = (Text, Text, Int)
+
+pub fn check_listed_once(numbers: [SlotNumber]) {
+  error.check(
+    Set.of(numbers).size == numbers.size,
+    "a slot is listed twice",
+    code: "duplicate_slot",
+  )
+}
 
 // What went into a slot, and how it came out. In a rebake, all the parts are the lot's rework.
 pub data Outcome {

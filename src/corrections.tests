@@ -1,3 +1,4 @@
+// Correcting one slot. several.tests has the corrections of several.
 import tasks
 import server/scenarios { anonymous }
 import ./plant {
@@ -6,76 +7,6 @@ import ./plant {
 }
 
 with scenarios
-
-test "a controller reports a run, and staff page through its slots" {
-  with_server(() => {
-    admin = log_in("admin")
-    north = controller(admin, "north")
-    receipt = report(north, "r1", [slot(10, "B", 5, 5), slot(2, "A", 10, 7, 2, 1)])
-    expect receipt.status() == 201 and receipt.body == `{"added":2,"repeated":0}`
-    _ = report(north, "r10", [slot(1, "C", 1, 1)])
-
-    first = admin.get("/ovens/north/runs/r1/slots?limit=1")
-    expect first.contains(`"slot":2,"lot":"A","loaded":10,"good":7,"scrap":2,"rework":1`)
-    second = admin.get("/ovens/north/runs/r1/slots?from={first.text_at("next")}")
-    expect second.int_at("slots.size") == 1 and second.int_at("slots.0.slot") == 10
-    expect second.json_at("next") == "null"
-  })
-}
-
-test "a report with one impossible slot saves nothing" {
-  with_server(() => {
-    admin = log_in("admin")
-    north = controller(admin, "north")
-    for bad in [
-      slot(2, "A", 10, 11),
-      slot(2, "A", 10, 8, 2, 1),
-      slot(2, "A", 10, 11, -1),
-      slot(2, "A", 1_000_000_001, 0),
-      slot(2, "A", 10, Int.max_value(), Int.max_value(), 2),
-      slot(2, "", 10, 10),
-      slot(-1, "A", 10, 10),
-      slot(1, "A", 10, 10),
-      `{"slot":2,"lot":"A","loaded":10,"good":10}`,
-    ] {
-      expect report(north, "r1", [slot(1, "A", 10, 10), bad]).status() == 400
-    }
-
-    expect admin.get("/ovens/north/runs/r1/slots").int_at("slots.size") == 0
-  })
-}
-
-test "a repeated slot adds nothing, and a different one is refused with the rest of its report" {
-  with_server(() => {
-    admin = log_in("admin")
-    north = controller(admin, "north")
-    _ = report(north, "r1", [slot(1, "A", 10, 9)])
-    again = report(north, "r1", [slot(1, "A", 10, 9)])
-    expect again.status() == 200 and again.body == `{"added":0,"repeated":1}`
-
-    different = report(north, "r1", [slot(2, "A", 10, 9), slot(1, "A", 10, 8)])
-    expect different.status() == 409 and different.text_at("error") == "already_reported"
-    saved = admin.get("/ovens/north/runs/r1/slots")
-    expect saved.int_at("slots.size") == 1 and saved.int_at("slots.0.good") == 9
-  })
-}
-
-test "only an oven's own key reports its slots, until it's revoked" {
-  with_server(() => {
-    admin = log_in("admin")
-    (north, south) = (controller(admin, "north"), controller(admin, "south"))
-    (path, body) = ("/ovens/north/runs/r1/slots", `{"slots":[` + slot(1, "A", 10, 9) + "]}")
-    expect south.post(path, body).status() == 403
-    expect admin.post(path, body).status() == 401
-    expect anonymous().post(path, body).status() == 401
-    expect north.post(path, body).status() == 201
-
-    id = admin.get("/ovens").text_at("ovens.0.keys.0.id")
-    expect admin.delete("/ovens/north/keys/{id}").status() == 204
-    expect north.post(path, body).status() == 401
-    expect report(south, "r1", [slot(1, "A", 10, 9)]).status() == 201
-  })
-}
 
 test "a correction replaces its record, and the controller's retry doesn't undo it" {
   with_server(() => {
@@ -138,36 +69,6 @@ test "when two inspectors correct one record at once, one is told to look again"
     })
 
     expect statuses.has(409) and statuses.find(200) == admin.get("/lots/A").int_at("good")
-  })
-}
-
-test "an inspector finds a lot's records in every run" {
-  with_server(() => {
-    admin = log_in("admin")
-    _ = report(controller(admin, "south"), "r1", [slot(1, "27/A", 10, 9), slot(2, "B", 10, 9)])
-    _ = report(controller(admin, "north"), "r2", [slot(5, "27/A", 10, 9)])
-    found = inspector(admin, "ann").get("/lots/27%2FA/slots")
-    expect found.int_at("slots.size") == 2
-    expect found.contains(`"oven":"north","run":"r2","slot":5`)
-      and found.contains(`"oven":"south","run":"r1","slot":1`)
-    expect anonymous().get("/lots/27%2FA/slots").status() == 401
-  })
-}
-
-test "rebake is part of a report, and false is the same as leaving it out" {
-  with_server(() => {
-    admin = log_in("admin")
-    north = controller(admin, "north")
-    (first, second) = (slot(1, "A", 10, 5, 0, 5), slot(2, "A", 5, 5))
-    expect report(north, "r1", [first, with_rebake(second)]).status() == 201
-    saved = admin.get("/ovens/north/runs/r1/slots")
-    expect saved.json_at("slots.0.rebake") == "false" and saved.json_at("slots.1.rebake") == "true"
-
-    again = report(north, "r1", [with_rebake(first, "false"), with_rebake(second)])
-    expect again.body == `{"added":0,"repeated":2}`
-    for different in [with_rebake(first), second, with_rebake(second, "false")] {
-      expect report(north, "r1", [different]).text_at("error") == "already_reported"
-    }
   })
 }
 
