@@ -6,8 +6,8 @@ import server/saved_state
 import server/scenarios { Reply, TestClient, anonymous, as_user, checkpoint, power_loss, start }
 import ./main
 import ./plant {
-  account_path, controller, correct, first_slot, inspector, list_accounts, log_in, new_inspector,
-  remove_account, report, slot,
+  account_path, controller, correct_one, first_slot, inspector, list_accounts, log_in,
+  new_inspector, remove_account, report, slot,
 }
 import ./state { database }
 
@@ -31,7 +31,7 @@ fn try_password(name: Str, password: Str) -> Reply {
 }
 
 fn expect_shut_out(admin: TestClient) {
-  expect correct(admin, first_slot, 2, "L-7", 30, 0).status() == 401
+  expect correct_one(admin, first_slot, 2, "L-7", 30, 0).status() == 401
   expect admin.get("/inspectors").status() == 401
   expect try_password(admin.name, "{admin.name} password").status() == 401
 }
@@ -223,7 +223,7 @@ test "an admin who is busy as she's removed keeps no way in, and changes nothing
         },
         () => try_password("ada", "ada password"),
         () => {
-          _ = correct(ada, first_slot, 1, "L-7", 30, 0)
+          _ = correct_one(ada, first_slot, 1, "L-7", 30, 0)
           expect [401, 403].has(ada.delete(bea_path).status())
           _ = ada.post("/password", new_password)
         },

@@ -7,11 +7,13 @@ import server/verbs { Verbs }
 import ./access { Inspector }
 import ./names { Name }
 import ./records { SlotView, slot_view }
-import ./slots { Amendment, Labels, SlotId, SlotNumber, Version, check_listed_once }
+import ./slots {
+  CorrectionOfOne, CorrectionOfSeveral, SlotId, SlotNumber, Version, check_listed_once,
+}
 import ./state { State, database, revising_carries_over }
 
 pub fn add_routes(edit router: http.Router<Text>) {
-  router.write("PUT /ovens/:oven/runs/:run/slots/:slot", correct)
+  router.write("PUT /ovens/:oven/runs/:run/slots/:slot", correct_one)
 
   // This has room for the numbers of all the slots in the longest report, and time to correct them.
   router.with(
@@ -21,32 +23,36 @@ pub fn add_routes(edit router: http.Router<Text>) {
 }
 
 // `version` is that of the record that the inspector saw.
-data SlotCorrection is Json { version: Version, amendment: format.Flat<Amendment> }
+data CorrectOneBody is Json { version: Version, correction: format.Flat<CorrectionOfOne> }
 
-fn correct(
+fn correct_one(
   caller: SignedIn<Text>,
   request: Request,
   oven: Name,
   run: Name,
   slot: SlotNumber,
-  sent: SlotCorrection,
+  sent: CorrectOneBody,
 ) -> Response {
   // The version that's checked is the one that the inspector saw, and not just the latest.
-  claim before State.correct(_, _, id, seen, amendment, _) {
-    id == (oven, run, slot) and seen == sent.version and amendment == sent.amendment.value
+  claim before State.correct_one(_, _, id, seen, correction, _) {
+    id == (oven, run, slot) and seen == sent.version and correction == sent.correction.value
   }
 
   database.write(request, caller, (state, tx) => {
     id: SlotId = (oven, run, slot)
-    (by, amendment) = (access.inspector(tx), sent.amendment.value)
-    if not state.lots.has(amendment.lot) { names.check_new("lot", amendment.lot) }
-    record = state.correct(by, id, sent.version, amendment, tx.now)
+    (by, correction) = (access.inspector(tx), sent.correction.value)
+    if not state.lots.has(correction.lot) { names.check_new("lot", correction.lot) }
+    record = state.correct_one(by, id, sent.version, correction, tx.now)
     http.json_of(200, slot_view(id, record))
   })
 }
 
-data RunCorrection is Json { slots: List<SlotNumber>, labels: format.Flat<Labels> }
-data CorrectedSlots is Json { slots: List<SlotView> }
+data CorrectSeveralBody is Json {
+  slots: List<SlotNumber>,
+  correction: format.Flat<CorrectionOfSeveral>,
+}
+
+data CorrectSeveralReply is Json { slots: List<SlotView> }
 
 // All of the listed slots are corrected, or none are.
 fn correct_several(
@@ -54,48 +60,51 @@ fn correct_several(
   request: Request,
   oven: Name,
   run: Name,
-  sent: RunCorrection,
+  sent: CorrectSeveralBody,
 ) -> Response {
   // What's corrected is what was sent, under the path's oven and run.
-  claim before relabel_slots(_, _, saved_oven, saved_run, listed, given, _) {
+  claim before correct_each_of_several(_, _, saved_oven, saved_run, listed, given, _) {
     saved_oven == oven
       and saved_run == run
       and is_permutation(listed, sent.slots)
-      and given == sent.labels.value
+      and given == sent.correction.value
   }
 
-  (numbers, labels) = (sent.slots.sorted(), sent.labels.value)
+  (numbers, correction) = (sent.slots.sorted(), sent.correction.value)
   error.check(not numbers.is_empty(), "no slot is listed")
-  error.check(labels.lot is not none or labels.rebake is not none, "give lot, rebake or both")
+  error.check(
+    correction.lot is not none or correction.rebake is not none,
+    "give lot, rebake or both",
+  )
 
   database.write(request, caller, (state, tx) => {
     by = access.inspector(tx)
-    if labels.lot is some(lot) and not state.lots.has(lot) { names.check_new("lot", lot) }
-    slots = relabel_slots(edit state, by, oven, run, numbers, labels, tx.now)
-    http.json_of(200, CorrectedSlots { slots })
+    if correction.lot is some(lot) and not state.lots.has(lot) { names.check_new("lot", lot) }
+    slots = correct_each_of_several(edit state, by, oven, run, numbers, correction, tx.now)
+    http.json_of(200, CorrectSeveralReply { slots })
   })
 }
 
-fn relabel_slots(
+fn correct_each_of_several(
   edit state: State,
   by: Inspector,
   oven: Name,
   run: Name,
   numbers: [SlotNumber],
-  labels: Labels,
+  correction: CorrectionOfSeveral,
   now: Moment,
 ) -> List<SlotView> {
   claim succeeds
     == (numbers.all_distinct(slot => slot) and every slot in numbers {
       (old state.slots).row((oven, run, slot)) is some(was)
-        and not was.is_overwritten_unseen(by.person, labels)
+        and not was.is_overwritten_unseen(by.person, correction)
     })
 
   claim if succeeds {
     every slot in numbers {
       (old state.slots).row((oven, run, slot)) is some(was)
         and state.slots.row((oven, run, slot)) is some(record)
-        and record.is_relabeling_of(was, by.person, labels, now)
+        and record.is_result_of_several(was, by.person, correction, now)
     }
   }
 
@@ -122,14 +131,14 @@ fn relabel_slots(
 
     invariant every i in 0..done {
       (old state.slots).row((oven, run, numbers[i])) is some(was)
-        and not was.is_overwritten_unseen(by.person, labels)
+        and not was.is_overwritten_unseen(by.person, correction)
         and state.slots.row((oven, run, numbers[i])) is some(record)
-        and record.is_relabeling_of(was, by.person, labels, now)
+        and record.is_result_of_several(was, by.person, correction, now)
     }
 
     spec earlier = state
     id: SlotId = (oven, run, slot)
-    views.push(slot_view(id, state.relabel(by, id, labels, now)))
+    views.push(slot_view(id, state.correct_one_of_several(by, id, correction, now)))
     proof revising_carries_over(old state, earlier, state)
   }
 

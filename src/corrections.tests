@@ -2,7 +2,7 @@
 import tasks
 import server/scenarios { anonymous }
 import ./plant {
-  amendment, controller, expect_lot, first_slot, inspector, log_in, lot_names, report, slot,
+  controller, correction_of_one, expect_lot, first_slot, inspector, log_in, lot_names, report, slot,
   wall_row, with_rebake, with_server,
 }
 
@@ -15,8 +15,8 @@ test "a correction replaces its record, and the controller's retry doesn't undo 
     _ = report(north, "r1", [slot(1, "A", 10, 10), slot(2, "A", 10, 10)])
     expect ann.get("/lots/A").int_at("yield_bp") == 10_000
 
-    expect plant.correct(admin, first_slot, 1, "A", 12, 1).int_at("version") == 2
-    record = plant.correct(ann, first_slot, 2, "A", 30, 10)
+    expect plant.correct_one(admin, first_slot, 1, "A", 12, 1).int_at("version") == 2
+    record = plant.correct_one(ann, first_slot, 2, "A", 30, 10)
     expect record.text_at("correction.by") == "ann"
       and record.int_at("correction.reported.loaded") == 10
     expect report(north, "r1", [slot(1, "A", 10, 10)]).status() == 200
@@ -32,11 +32,11 @@ test "a correction moves a record to another lot, and a lot that's left empty is
     expect admin.get("/lots/A").int_at("yield_bp") == 0
       and admin.get("/lots/B").int_at("yield_bp") == 10_000
 
-    _ = plant.correct(admin, first_slot, 1, "B", 10, 0)
+    _ = plant.correct_one(admin, first_slot, 1, "B", 10, 0)
     expect admin.get("/lots/A").status() == 404 and admin.get("/lots/B").int_at("yield_bp") == 5000
 
     // A's first summary is still in the cache's memory.
-    _ = plant.correct(admin, first_slot, 2, "A", 10, 3)
+    _ = plant.correct_one(admin, first_slot, 2, "A", 10, 3)
     expect admin.get("/lots/A").int_at("yield_bp") == 3000
       and admin.get("/lots/B").int_at("yield_bp") == 10_000
   })
@@ -48,11 +48,11 @@ test "a correction needs an inspector, a record and possible counts" {
     north = controller(admin, "north")
     _ = report(north, "r1", [slot(1, "A", 10, 9)])
     for client in [north, anonymous()] {
-      expect plant.correct(client, first_slot, 1, "A", 10, 10).status() == 401
+      expect plant.correct_one(client, first_slot, 1, "A", 10, 10).status() == 401
     }
 
-    expect plant.correct(admin, "/ovens/north/runs/r1/slots/2", 1, "A", 10, 10).status() == 404
-    expect plant.correct(admin, first_slot, 2, "A", 10, 10).status() == 409
+    expect plant.correct_one(admin, "/ovens/north/runs/r1/slots/2", 1, "A", 10, 10).status() == 404
+    expect plant.correct_one(admin, first_slot, 2, "A", 10, 10).status() == 409
     too_many = `{"version":1,"lot":"A","loaded":10,"good":9,"scrap":1,"rework":1}`
     expect admin.put(first_slot, too_many).status() == 400
     expect admin.get("/lots/A").int_at("yield_bp") == 9000
@@ -65,7 +65,7 @@ test "when two inspectors correct one record at once, one is told to look again"
     _ = report(controller(admin, "north"), "r1", [slot(1, "A", 10, 9)])
     both = [inspector(admin, "ann"), inspector(admin, "bo")]
     statuses = simulate(only: [], () => {
-      tasks.map_index(2, i => plant.correct(both[i], first_slot, 1, "A", 10, i).status())
+      tasks.map_index(2, i => plant.correct_one(both[i], first_slot, 1, "A", 10, i).status())
     })
 
     expect statuses.has(409) and statuses.find(200) == admin.get("/lots/A").int_at("good")
@@ -78,10 +78,10 @@ test "a correction sets or clears rebake, and keeps it if it's left out" {
     north = controller(admin, "north")
     _ = report(north, "r1", [slot(1, "A", 10, 9)])
     for (body, rebake) in [
-      (with_rebake(amendment(1, "A", 10, 9)), "true"),
-      (amendment(2, "B", 10, 8), "true"),
-      (with_rebake(amendment(3, "B", 10, 8), "false"), "false"),
-      (amendment(4, "B", 10, 7), "false"),
+      (with_rebake(correction_of_one(1, "A", 10, 9)), "true"),
+      (correction_of_one(2, "B", 10, 8), "true"),
+      (with_rebake(correction_of_one(3, "B", 10, 8), "false"), "false"),
+      (correction_of_one(4, "B", 10, 7), "false"),
     ] {
       record = admin.put(first_slot, body)
       expect record.json_at("rebake") == rebake
@@ -100,7 +100,7 @@ test "a rebake that isn't true or false is pointed out, and nothing is saved" {
     for value in [`"yes"`, `"true"`, `""`, "1", "0", "null", "[true]"] {
       sent = report(north, "r2", [slot(1, "A", 1, 1), with_rebake(slot(2, "A", 1, 1), value)])
       expect sent.status() == 400 and sent.text_at("field") == "slots[1].rebake"
-      corrected = admin.put(first_slot, with_rebake(amendment(1, "A", 10, 8), value))
+      corrected = admin.put(first_slot, with_rebake(correction_of_one(1, "A", 10, 8), value))
       expect corrected.status() == 400 and corrected.text_at("field") == "rebake"
     }
 
@@ -113,7 +113,7 @@ test "a voided record still counts as a slot, and a correction that changes noth
     admin = log_in("admin")
     (north, bo) = (controller(admin, "north"), inspector(admin, "bo"))
     _ = report(north, "e2", [slot(1, "Q-2", 20, 15, 5), slot(2, "q-2", 10, 10)])
-    (records, void) = ("/ovens/north/runs/e2/slots", amendment(1, "Q-2", 0, 0))
+    (records, void) = ("/ovens/north/runs/e2/slots", correction_of_one(1, "Q-2", 0, 0))
     expect bo.put("{records}/1", void).status() == 200
     expect_lot("Q-2", "slots=1 runs=1 yield_bp=null first_pass_bp=null final_bp=null")
     expect wall_row("Q-2").count("nothing started") == 2
@@ -122,7 +122,7 @@ test "a voided record still counts as a slot, and a correction that changes noth
     again = bo.put("{records}/1", void)
     expect again.status() == 409 and again.text_at("error") == "stale_version"
 
-    expect bo.put("{records}/2", amendment(1, "q-2", 10, 10)).int_at("version") == 2
+    expect bo.put("{records}/2", correction_of_one(1, "q-2", 10, 10)).int_at("version") == 2
     expect lot_names(anonymous().get("/lots?limit=2")) == ["q-2", "Q-2"]
   })
 }

@@ -4,8 +4,8 @@ import server/access_test { Customer }
 import server/request_search
 import server/scenarios { Reply, TestClient, anonymous, power_loss, start }
 import ./plant {
-  amendment, controller, correct, correct_several, first_slot, inspector, log_in, new_inspector,
-  report, slot, with_rebake, with_server,
+  controller, correct_one, correct_several, correction_of_one, first_slot, inspector, log_in,
+  new_inspector, report, slot, with_rebake, with_server,
 }
 
 with scenarios
@@ -23,7 +23,7 @@ test "whatever the order, a read that follows a change never shows an earlier su
           expect [1, 3].has(good_in_a())
         },
         () => {
-          expect correct(admin, first_slot, 1, "A", 10, 2).status() == 200
+          expect correct_one(admin, first_slot, 1, "A", 10, 2).status() == 200
           expect [2, 3].has(good_in_a())
         },
         () => {
@@ -50,7 +50,7 @@ test "a record that's moving between lots is on the board exactly once" {
     simulate(only: [], () => {
       _ = tasks.all(
         () => {
-          expect correct(admin, first_slot, 1, "B", 100, 0).status() == 200
+          expect correct_one(admin, first_slot, 1, "B", 100, 0).status() == 200
         },
         () => for _ in 0..3 {
           board = anonymous().get("/lots")
@@ -71,7 +71,7 @@ test "whatever the order, the list of rework has just the lots that its figures 
     simulate(only: [], () => {
       _ = tasks.all(
         () => {
-          expect correct(admin, first_slot, 1, "B", 5, 5).status() == 200
+          expect correct_one(admin, first_slot, 1, "B", 5, 5).status() == 200
           expect open_rework() is "A:5/0 B:0/5" | "A:5/0"
         },
         () => {
@@ -111,7 +111,7 @@ test "whatever fails, an acknowledged change is kept, and a retry isn't counted 
     (reported, corrected) = simulate(
       () => tasks.all(
         () => report(north, "r2", run),
-        () => correct(retrying_admin, first_slot, 1, "A", 10, 10),
+        () => correct_one(retrying_admin, first_slot, 1, "A", 10, 10),
       )
     )
 
@@ -121,7 +121,7 @@ test "whatever fails, an acknowledged change is kept, and a retry isn't counted 
     if corrected.end is :status(200) { expect good >= 10 }
 
     expect report(north, "r2", run).int_at("repeated") == good % 10
-    expect correct(retrying_admin, first_slot, 1, "A", 10, 10).int_at("version") == 2
+    expect correct_one(retrying_admin, first_slot, 1, "A", 10, 10).int_at("version") == 2
     expect good_in_a() == 12
     power_loss()
     start([])
@@ -174,7 +174,7 @@ test "when three inspectors correct one run at once, none overwrites another" {
     statuses = simulate(
       only: [],
       () => tasks.all(
-        () => correct(admin, "/ovens/north/runs/r1/slots/2", 1, "D", 10, 9).status(),
+        () => correct_one(admin, "/ovens/north/runs/r1/slots/2", 1, "D", 10, 9).status(),
         () => correct_several(ann, "r1", `{"slots":[1,2],"lot":"B"}`).status(),
         () => correct_several(bo, "r1", `{"slots":[2,3],"lot":"C"}`).status(),
       ),
@@ -209,10 +209,10 @@ fn set_up_plant(name: Str) -> Customer {
   (ann, oven) = (inspector(admin, name), controller(admin, "{name}-oven"))
   spare_id = new_inspector(admin, "{name}-spare").text_at("id")
   _ = report(oven, "r1", [slot(1, "A", 10, 7, 2, 1), with_rebake(slot(2, "B", 2, 2))])
-  _ = correct(ann, "/ovens/{oven.name}/runs/r1/slots/2", 1, "A", 2, 1)
+  _ = correct_one(ann, "/ovens/{oven.name}/runs/r1/slots/2", 1, "A", 2, 1)
   _ = ann.put(
     "/ovens/{oven.name}/runs/r1/slots/1",
-    with_rebake(amendment(1, "A", 10, 7, 1, 2), "false"),
+    with_rebake(correction_of_one(1, "A", 10, 7, 1, 2), "false"),
   )
   _ = ann.post("/ovens/{oven.name}/runs/r1/corrections", `{"slots":[2,1],"lot":"C","rebake":true}`)
   _ = admin.delete("/inspectors/{spare_id}")

@@ -3,7 +3,8 @@
 import json
 import server/scenarios { OpenStream, Reply, TestClient, anonymous, kill, power_loss, start }
 import ./plant {
-  amendment, controller, inspector, log_in, lot_names, namesake, slot, with_rebake, with_server,
+  controller, correction_of_one, inspector, log_in, lot_names, namesake, slot, with_rebake,
+  with_server,
 }
 
 with scenarios
@@ -56,7 +57,7 @@ type Step =
   | report(Report)
   | report_with_other_key(Report)
   | retry(Parts)  // Sends an earlier report again.
-  | correct(Person, Place, Lead, Counts)
+  | correct_one(Person, Place, Lead, Counts)
   | correct_with_key(Place, Counts)
   | correct_several(Person, Several)
   | correct_run(Person, Parts, LotName?, Bool?)  // Lists all the records of some record's run.
@@ -113,22 +114,22 @@ fn Model.report(edit self, sent: Report, has_own_key: Bool) -> (Int, Int) {
 }
 
 // Returns the status that the correction should get.
-fn Model.correct(edit self, by: Person, place: Place, version: Int, counts: Counts) -> Int {
+fn Model.correct_one(edit self, by: Person, place: Place, version: Int, counts: Counts) -> Int {
   if counts.uncounted < 0 or version < 1 { return 400 }
   was = copy @records.get(place) else return 404
   if version != was.version { return 409 }
-  amended = counts.or_rebake(was.counts.rebake)
+  with_correction_of_one = counts.or_rebake(was.counts.rebake)
   past = Past {
     by,
     name: by.name,
     is_single: true,
-    sets_lot: amended.lot != was.counts.lot,
-    sets_rebake: amended.rebake != was.counts.rebake,
+    sets_lot: with_correction_of_one.lot != was.counts.lot,
+    sets_rebake: with_correction_of_one.rebake != was.counts.rebake,
   }
 
   @records[place] = Record {
     ..was,
-    counts: amended,
+    counts: with_correction_of_one,
     version: version + 1,
     history: was.history + [past],
   }
@@ -222,13 +223,14 @@ fn Plant.report(edit self, sent: Report, has_own_key: Bool = true) -> Int {
 
 fn send_correction(by: TestClient, place: Place, version: Int, counts: Counts) -> Int {
   Counts { lot, good, scrap, rework, .. } = counts
-  body = counts.add_rebake_to(amendment(version, lot.name, counts.loaded(), good, scrap, rework))
+  body =
+    counts.add_rebake_to(correction_of_one(version, lot.name, counts.loaded(), good, scrap, rework))
   by.put("/ovens/{place.oven.name}/runs/{place.run}/slots/{place.slot}", body).status()
 }
 
-fn Plant.correct(edit self, by: Person, place: Place, lead: Lead, counts: Counts) -> Int {
+fn Plant.correct_one(edit self, by: Person, place: Place, lead: Lead, counts: Counts) -> Int {
   version = @model.version_at(place) + lead
-  status = @model.correct(by, place, version, counts)
+  status = @model.correct_one(by, place, version, counts)
   expect send_correction(@people[Int(by)], place, version, counts) == status
   status
 }
@@ -248,7 +250,7 @@ fn Plant.take_step(edit self, step: Step) -> Int {
   match step {
     :save(place, drawn) => {
       counts = Counts { ..drawn, uncounted: max(drawn.uncounted, 0) }
-      if @model.records.has(place) { return @correct(:admin, place, 0, counts) }
+      if @model.records.has(place) { return @correct_one(:admin, place, 0, counts) }
       @report(Report {
         oven: place.oven,
         run: place.run,
@@ -272,7 +274,7 @@ fn Plant.take_step(edit self, step: Step) -> Int {
       if @model.reports.is_empty() { return 0 }
       @report(@model.reports[which % @model.reports.size])
     }
-    :correct(by, place, lead, counts) => @correct(by, place, lead, counts)
+    :correct_one(by, place, lead, counts) => @correct_one(by, place, lead, counts)
     :correct_with_key(place, counts) => {
       expect send_correction(@ovens[Int(place.oven)], place, @model.version_at(place), counts)
         == 401
@@ -452,7 +454,7 @@ test "the server matches the model while three people correct one run" (fixes: [
   counts = Counts { lot: :a, good: 5, scrap: 1, rework: 1, uncounted: 0 }
   reported = Step.report(north_run(0, [Line { slot: 0, counts }, Line { slot: 1, counts }]))
   steps = fixes.map(fix => match fix {
-    :singly(by, slot, drawn) => Step.correct(by, Place { oven: :north, run: 0, slot }, 0, drawn)
+    :singly(by, slot, drawn) => Step.correct_one(by, Place { oven: :north, run: 0, slot }, 0, drawn)
     :together(by, lot, rebake) => Step.correct_run(by, 0, lot, rebake)
     :new_ann => Step.replace_ann
   })
@@ -470,7 +472,7 @@ test "the server matches the model for each outcome that a step can have" {
   place = Place { oven: :north, run: 0, slot: 0 }
   both = Several { oven: :north, run: 0, slots: [1, 0], lot: :c, rebake: none }
   cases: List<(Step, Int)> = [
-    (:correct(:ann, place, 0, in_a), 404),
+    (:correct_one(:ann, place, 0, in_a), 404),
     (:report(north_run(0, [])), 200),
     (:report(north_run(0, [first, first])), 400),
     (:report(north_run(0, [second, Line { slot: 0, counts: too_many }])), 400),
@@ -478,20 +480,20 @@ test "the server matches the model for each outcome that a step can have" {
     (:report(north_run(0, [first])), 201),
     (:report(north_run(0, [second, Line { slot: 0, counts: in_b }])), 409),
     (:report(north_run(0, [first, second])), 201),
-    (:correct(:ann, place, 0, too_many), 400),
-    (:correct(:ann, place, 1, in_b), 409),
+    (:correct_one(:ann, place, 0, too_many), 400),
+    (:correct_one(:ann, place, 1, in_b), 409),
     (:correct_with_key(place, in_b), 401),
-    (:correct(:ann, place, 0, empty), 200),
-    (:correct(:admin, place, -1, in_a), 409),
+    (:correct_one(:ann, place, 0, empty), 200),
+    (:correct_one(:admin, place, -1, in_a), 409),
     (:retry(4), 200),
     (:restart(true), 0),
-    (:correct(:admin, place, 0, empty), 200),
+    (:correct_one(:admin, place, 0, empty), 200),
     (:report(north_run(1, [first, Line { slot: 1, counts: in_a }])), 201),
     (:report(north_run(1, [Line { slot: 0, counts: in_a.or_rebake(false) }])), 200),
     (:report(north_run(1, [Line { slot: 0, counts: in_a.or_rebake(true) }])), 409),
-    (:correct(:ann, place, 0, in_a.or_rebake(true)), 200),
-    (:correct(:ann, place, 0, in_b), 200),
-    (:correct(:ann, place, 0, in_b.or_rebake(false)), 200),
+    (:correct_one(:ann, place, 0, in_a.or_rebake(true)), 200),
+    (:correct_one(:ann, place, 0, in_b), 200),
+    (:correct_one(:ann, place, 0, in_b.or_rebake(false)), 200),
     (:correct_several(:ann, Several { ..both, slots: [] }), 400),
     (:correct_several(:ann, Several { ..both, slots: [0, 0] }), 400),
     (:correct_several(:ann, Several { ..both, lot: none }), 400),

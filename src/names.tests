@@ -1,7 +1,7 @@
 // Which names the routes take for a lot, a run or an oven.
 import unicode
 import server/scenarios { Reply, TestClient, anonymous, stored_rows }
-import ./plant { controller, correct, inspector, log_in, new_key, report, slot, with_server }
+import ./plant { controller, correct_one, inspector, log_in, new_key, report, slot, with_server }
 
 const unseen_end = "can't begin or end with a space or an invisible character"
 const no_path = "can't have . or .. as a part, have U+FFFD, or end in /slots"
@@ -25,7 +25,7 @@ test "a refusal points out the name at fault, and saves nothing" with scenarios 
     expect_refused(report(north, "r3", [first, put_right, last]), "slots[2].lot", no_path)
     expect_refused(report(north, "r3", [last, padded]), "slots[0].lot", no_path)
     expect_refused(
-      correct(ann, "/ovens/north/runs/r2/slots/1", 1, "A/slots", 10, 10),
+      correct_one(ann, "/ovens/north/runs/r2/slots/1", 1, "A/slots", 10, 10),
       "lot",
       no_path,
     )
@@ -63,7 +63,7 @@ test "a report or a request for a key is told what's wrong with a name in its pa
       expect anonymous().post("{path}/slots", body).status() == 401
       expect new_key(anonymous(), name).status() == 401 and new_key(bo, name).status() == 403
       expect bo.get("{path}/slots").status() == 404
-      expect correct(bo, "{path}/slots/1", 1, "P-10", 10, 10).status() == 404
+      expect correct_one(bo, "{path}/slots/1", 1, "P-10", 10, 10).status() == 404
       expect bo.post("{path}/corrections", `{"slots":[1],"rebake":true}`).status() == 404
     }
 
@@ -170,7 +170,7 @@ test "no route makes a second lot, run or oven by padding a name" with scenarios
     for c in unseen_chars() {
       for (start, end) in [("{c}", ""), ("", "{c}")] {
         _ = report(north, "r2", [slot(1, "{start}A{end}", 10, 0)])
-        _ = correct(admin, "/ovens/north/runs/r1/slots/2", 1, "{start}A{end}", 10, 0)
+        _ = correct_one(admin, "/ovens/north/runs/r1/slots/2", 1, "{start}A{end}", 10, 0)
         _ = report(north, "{start}r1{end}".percent_encode(), [slot(1, "A", 10, 10)])
         _ = new_key(admin, "{start}north{end}".percent_encode())
         expect anonymous().get("/lots").body == lots
@@ -188,7 +188,7 @@ test "a name may be in any script, and have spaces inside it" with scenarios {
       in_path = name.percent_encode()
       expect report(controller(admin, in_path), in_path, [slot(1, name, 10, 0)]).status() == 201
       slot_path = "/ovens/{in_path}/runs/{in_path}/slots/1"
-      expect correct(admin, slot_path, 1, name, 10, 9).status() == 200
+      expect correct_one(admin, slot_path, 1, name, 10, 9).status() == 200
       expect anonymous().get("/lots/{in_path}").int_at("yield_bp") == 9000
     }
   })

@@ -4,7 +4,9 @@ import ./old_data {
   CorrectionBeforeAccounts, KnownToBeforeAccounts, OutcomeBeforeAccounts, RecordBeforeAccounts,
   saved_at, with_data_before_accounts,
 }
-import ./plant { amendment, correct_several, first_slot, inspector, log_in, namesake, with_rebake }
+import ./plant {
+  correct_several, correction_of_one, first_slot, inspector, log_in, namesake, with_rebake,
+}
 
 with scenarios
 
@@ -54,7 +56,8 @@ test "an older correction stops a colleague, and not the inspector who made it" 
 test "repeating an older correction isn't seeing it" {
   with_moved_record((_, ann, bo) => {
     expect move_to(bo, "B") == 200 and move_to(bo, "C") == 409 and move_to(ann, "C") == 409
-    expect bo.put(first_slot, amendment(3, "B", 10, 9)).status() == 200 and move_to(bo, "C") == 200
+    expect bo.put(first_slot, correction_of_one(3, "B", 10, 9)).status() == 200
+      and move_to(bo, "C") == 200
   })
 }
 
@@ -69,7 +72,7 @@ test "after two of the oldest corrections of counts, a rebake is marked singly, 
   with_old_record(OutcomeBeforeAccounts { ..reported, good: 7 }, 3, none, (_, ann, bo) => {
     expect mark(bo) == 409
     if each(true, false) {
-      expect bo.put(first_slot, with_rebake(amendment(3, "A", 10, 7))).status() == 200
+      expect bo.put(first_slot, with_rebake(correction_of_one(3, "A", 10, 7))).status() == 200
     } else {
       expect mark(ann) == 200
     }

@@ -2,7 +2,7 @@
 import json
 import server/scenarios { anonymous }
 import ./old_data { OutcomeBeforeRebakes, RecordBeforeRebakes, saved_at, with_data_before_rebakes }
-import ./plant { controller, correct, log_in, new_key, report, slot }
+import ./plant { controller, correct_one, log_in, new_key, report, slot }
 import ./slots { SlotId }
 
 with scenarios
@@ -32,7 +32,7 @@ test "an oven, a run and a lot that are in use go on working" {
     north = controller(admin, oven)
     expect report(north, run, [slot(2, lot, 10, 9), slot(3, "B", 10, 9)]).status() == 201
     expect report(north, "r2", [slot(1, lot, 10, 9)]).status() == 201
-    expect correct(admin, "/ovens/{oven}/runs/{run}/slots/3", 1, lot, 10, 9).status() == 200
+    expect correct_one(admin, "/ovens/{oven}/runs/{run}/slots/3", 1, lot, 10, 9).status() == 200
     expect anonymous().get("/lots").int_at("lots.0.slots") == 4
     expect admin.post("/ovens/{oven}/runs/{run}/corrections", first_slot_to(lot)).status() == 200
 
@@ -48,8 +48,8 @@ test "once such a lot is emptied, a retry still passes, and nothing else brings 
     admin = log_in("admin")
     (oven, run) = (old_oven.percent_encode(), old_run.percent_encode())
     (north, old_slot) = (controller(admin, oven), "/ovens/{oven}/runs/{run}/slots/1")
-    expect correct(admin, old_slot, 1, lot, 10, 8).status() == 200
-    expect correct(admin, old_slot, 2, "B", 10, 8).status() == 200
+    expect correct_one(admin, old_slot, 1, lot, 10, 8).status() == 200
+    expect correct_one(admin, old_slot, 2, "B", 10, 8).status() == 200
 
     retry = slot(1, lot, 10, 9)
     expect report(north, run, [retry]).status() == 200
@@ -58,7 +58,7 @@ test "once such a lot is emptied, a retry still passes, and nothing else brings 
 
     new_slot = report(north, run, [retry, slot(3, lot, 10, 9)])
     expect new_slot.status() == 400 and new_slot.text_at("field") == "slots[1].lot"
-    moved_back = correct(admin, old_slot, 3, lot, 10, 9)
+    moved_back = correct_one(admin, old_slot, 3, lot, 10, 9)
     expect moved_back.status() == 400 and moved_back.text_at("field") == "lot"
     by_run = admin.post("/ovens/{oven}/runs/{run}/corrections", first_slot_to(lot))
     expect by_run.status() == 400 and by_run.text_at("field") == "lot"

@@ -5,8 +5,8 @@ import ./old_data {
   with_data_before_rebakes,
 }
 import ./plant {
-  amendment, controller, correct_several, expect_lot, inspector, log_in, lot_names, report, slot,
-  with_rebake,
+  controller, correct_several, correction_of_one, expect_lot, inspector, log_in, lot_names, report,
+  slot, with_rebake,
 }
 import ./slots { SlotId }
 
@@ -69,7 +69,7 @@ test "older rework is listed beside today's rebakes and corrections, and after a
       slot(4, "M-11", 3, 3),
     ]
     _ = report(controller(admin, "north"), "b1", slots)
-    _ = admin.put("/ovens/north/runs/b1/slots/3", with_rebake(amendment(1, "M-1", 4, 4)))
+    _ = admin.put("/ovens/north/runs/b1/slots/3", with_rebake(correction_of_one(1, "M-1", 4, 4)))
     _ = correct_several(admin, "b1", `{"slots": [4], "lot": "M-1", "rebake": true}`)
     for restarts in [false, true] {
       if restarts {

@@ -103,8 +103,8 @@ pub fn report(oven: TestClient, run: Str, slots: [Text]) -> Reply {
   oven.post("/ovens/{oven.name}/runs/{run}/slots", `{"slots":[` + slots.join(",") + "]}")
 }
 
-// The body of a correction.
-pub fn amendment(
+// The body of a request that corrects one slot.
+pub fn correction_of_one(
   version: Int,
   lot: Str,
   loaded: Int,
@@ -116,8 +116,15 @@ pub fn amendment(
 }
 
 // `path` is that of a slot, and the parts that aren't good are scrap.
-pub fn correct(by: TestClient, path: Str, version: Int, lot: Str, loaded: Int, good: Int) -> Reply {
-  by.put(path, amendment(version, lot, loaded, good, loaded - good))
+pub fn correct_one(
+  by: TestClient,
+  path: Str,
+  version: Int,
+  lot: Str,
+  loaded: Int,
+  good: Int,
+) -> Reply {
+  by.put(path, correction_of_one(version, lot, loaded, good, loaded - good))
 }
 
 // Corrects several slots of one of north's runs.

@@ -1,6 +1,6 @@
 // Following rework back through the ovens, as rebakes are reported and corrected.
 import server/scenarios { TestClient, anonymous, kill, start }
-import ./plant { amendment, expect_lot, lot_names, report, slot, with_plant, with_rebake }
+import ./plant { correction_of_one, expect_lot, lot_names, report, slot, with_plant, with_rebake }
 
 with scenarios
 
@@ -57,7 +57,7 @@ test "an inspector marks a rebake, which takes its lot off the list, and a retry
     events = anonymous().stream("/events")
     expect events.next(100ms).header("event") == "changed"
     expect anonymous().get("/?show=rework").body.contains("<th>M-1</th>")
-    _ = ann.put(slot_1_of("b3"), with_rebake(amendment(1, "M-1", 8, 7, 1)))
+    _ = ann.put(slot_1_of("b3"), with_rebake(correction_of_one(1, "M-1", 8, 7, 1)))
     expect_lot("M-1", "started=100 rebaked=23 waiting=0 first_pass_bp=8000 final_bp=9700")
     expect events.next(100ms).header("event") == "changed"
     wall = anonymous().get("/?show=rework").body
@@ -74,10 +74,10 @@ test "a correction of a rebake's counts keeps its mark" {
   with_waiting_lot((north, ann) => {
     bake_m1_twice(north)
     _ = report(north, "b3", [slot(1, "M-1", 8, 7, 1)])
-    _ = ann.put(slot_1_of("b3"), with_rebake(amendment(1, "M-1", 8, 7, 1)))
+    _ = ann.put(slot_1_of("b3"), with_rebake(correction_of_one(1, "M-1", 8, 7, 1)))
     expect_lot("M-1", "final_bp=9700")
 
-    record = ann.put(slot_1_of("b3"), amendment(2, "M-1", 8, 6, 2))
+    record = ann.put(slot_1_of("b3"), correction_of_one(2, "M-1", 8, 6, 2))
     expect record.int_at("version") == 3 and record.json_at("rebake") == "true"
     expect record.json_at("correction.reported.rebake") == "false"
     expect_lot("M-1", "final_bp=9600")
@@ -99,7 +99,7 @@ test "a correction may leave parts unmatched" {
   with_waiting_lot((north, ann) => {
     bake_m3_twice(north)
     expect_lot("M-3", "final_bp=10000")
-    expect ann.put(slot_1_of("b4"), amendment(1, "M-3", 70, 65, 0, 5)).status() == 200
+    expect ann.put(slot_1_of("b4"), correction_of_one(1, "M-3", 70, 65, 0, 5)).status() == 200
     expect_lot(
       "M-3",
       "good=77 started=70 waiting=0 unmatched=7 yield_bp=9390 first_pass_bp=9285 final_bp=null",
@@ -114,11 +114,11 @@ test "a rebake that's moved to another lot is unmatched there, and after a resta
   with_waiting_lot((north, ann) => {
     _ = report(north, "b1", [slot(2, "M-2", 30, 30)])
     bake_m3_twice(north)
-    _ = ann.put(slot_1_of("b4"), amendment(1, "M-3", 70, 65, 0, 5))
+    _ = ann.put(slot_1_of("b4"), correction_of_one(1, "M-3", 70, 65, 0, 5))
     expect_lot("M-2", "unmatched=0")
     expect_lot("M-3", "unmatched=7")
 
-    _ = ann.put(slot_1_of("b5"), amendment(1, "M-2", 12, 12))
+    _ = ann.put(slot_1_of("b5"), correction_of_one(1, "M-2", 12, 12))
     for restarts in [false, true] {
       if restarts {
         kill()
@@ -138,7 +138,10 @@ test "a bad rebake or show is pointed out, and changes no figure" {
     slots = [with_rebake(slot(1, "M-3", 5, 5)), with_rebake(slot(2, "M-4", 9, 9), `"yes"`)]
     for (refusal, field) in [
       (report(north, "b6", slots), "slots[1].rebake"),
-      (ann.put(slot_1_of("b4"), with_rebake(amendment(1, "M-3", 70, 65, 0, 5), "1")), "rebake"),
+      (
+        ann.put(slot_1_of("b4"), with_rebake(correction_of_one(1, "M-3", 70, 65, 0, 5), "1")),
+        "rebake",
+      ),
       (anonymous().get("/lots?show=scrap"), "show"),
     ] {
       expect refusal.status() == 400 and refusal.text_at("field") == field

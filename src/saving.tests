@@ -4,7 +4,7 @@ import server/scenarios {
   DiskFault, Reply, TestClient, anonymous, kill, set_disk_fault, start, wait,
 }
 import ./plant {
-  controller, correct, correct_several, expect_lot, inspector, log_in, new_inspector, new_key,
+  controller, correct_one, correct_several, expect_lot, inspector, log_in, new_inspector, new_key,
   report, slot, with_server,
 }
 
@@ -54,8 +54,8 @@ test "a refused correction starts the alarm, and making room or adding an accoun
     admin = log_in("admin")
     (north, bo) = (controller(admin, "north"), inspector(admin, "bo"))
     _ = report(north, "e2", [slot(1, "Q-2", 20, 15, 5), slot(2, "q-2", 10, 10)])
-    expect correct(bo, "/ovens/north/runs/e2/slots/1", 1, "Q-2", 0, 0).status() == 200
-    expect correct(bo, "/ovens/north/runs/e2/slots/2", 1, "q-2", 10, 10).status() == 200
+    expect correct_one(bo, "/ovens/north/runs/e2/slots/1", 1, "Q-2", 0, 0).status() == 200
+    expect correct_one(bo, "/ovens/north/runs/e2/slots/2", 1, "q-2", 10, 10).status() == 200
 
     move = `{"slots": [2], "lot": "Q-2"}`
     set_disk_fault(:full)
@@ -110,8 +110,8 @@ fn Clients.send(self, write: Write, number: Int) -> Reply {
     :empty_report => report(@north, "r", [])
     :different_report => report(@north, "r", [slot(1, "A", 10, 8)])
     :bad_report => report(@north, "r", [slot(2, "A", 10, 11)])
-    :correction => correct(@ann, "/ovens/north/runs/r/slots/1", version, "A", 10, 9)
-    :stale_correction => correct(@ann, "/ovens/north/runs/r/slots/1", 1, "A", 10, 9)
+    :correction => correct_one(@ann, "/ovens/north/runs/r/slots/1", version, "A", 10, 9)
+    :stale_correction => correct_one(@ann, "/ovens/north/runs/r/slots/1", 1, "A", 10, 9)
     :several => correct_several(@ann, "r", `{"slots":[1],"lot":"A"}`)
     :repeat => mark_once(@ann)
     :add_inspector => new_inspector(@admin, "inspector{number}")

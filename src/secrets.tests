@@ -2,7 +2,7 @@
 import server/scenarios { anonymous, as_user, checkpoint, count_writes_containing }
 import server/two_worlds
 import ./plant {
-  controller, correct, first_slot, inspector, log_in, new_key, report, slot, with_server,
+  controller, correct_one, first_slot, inspector, log_in, new_key, report, slot, with_server,
 }
 
 with scenarios
@@ -16,7 +16,7 @@ test "no password, key or token is logged or saved, even when a request is refus
     north = as_user("north").with_login(new, token_at: "key")
     ann = inspector(log_in("admin"), "ann")
     expect report(north, "r1", [slot(1, "lot of tiles", 10, 9)]).status() == 201
-    expect correct(north, first_slot, 1, "A", 10, 9).status() == 401
+    expect correct_one(north, first_slot, 1, "A", 10, 9).status() == 401
     expect north.post("/ovens/south/runs/r1/slots", `{"slots":[]}`).status() == 403
     expect ann.post("/password", `{"password":"a wrong guess","new_password":"only ann knows"}`)
         .status()
@@ -45,8 +45,8 @@ test "neither a visitor nor an oven can tell who corrected a record" {
     _ = worlds.secretly_either(
       owner: admin,
       outsiders: [anonymous(), north],
-      () => correct(ann, first_slot, 1, "A", 10, 5),
-      () => correct(bo, first_slot, 1, "A", 10, 5),
+      () => correct_one(ann, first_slot, 1, "A", 10, 5),
+      () => correct_one(bo, first_slot, 1, "A", 10, 5),
     )
 
     expect report(north, "r1", [slot(1, "A", 10, 9)]).status() == 200

@@ -1,8 +1,8 @@
 // Correcting several slots of a run at once.
 import server/scenarios { Reply, TestClient, anonymous, kill, start }
 import ./plant {
-  amendment, controller, correct_several, expect_lot, inspector, log_in, lot_names, namesake,
-  report, slot, with_plant, with_rebake, with_server,
+  controller, correct_several, correction_of_one, expect_lot, inspector, log_in, lot_names,
+  namesake, report, slot, with_plant, with_rebake, with_server,
 }
 
 with scenarios
@@ -187,8 +187,8 @@ test "a bad request is refused, and saves nothing" {
 
 test "it keeps the counts that someone else has corrected" {
   with_run((ann, bo) => {
-    _ = bo.put("{run_slots}/2", amendment(1, "A", 21, 15, 3, 2))
-    _ = bo.put("{run_slots}/2", with_rebake(amendment(2, "A", 21, 14, 4, 2), "false"))
+    _ = bo.put("{run_slots}/2", correction_of_one(1, "A", 21, 15, 3, 2))
+    _ = bo.put("{run_slots}/2", with_rebake(correction_of_one(2, "A", 21, 14, 4, 2), "false"))
     reply = correct_several(ann, "r1", `{"slots":[2],"lot":"B","rebake":true}`)
     expect reply.contains(
       `"lot":"B","loaded":21,"good":14,"scrap":4,"rework":2,"rebake":true,"version":4`
@@ -200,7 +200,7 @@ test "it keeps the counts that someone else has corrected" {
 
 test "it doesn't overwrite a lot that someone else corrected, until the sender has seen that" {
   with_run((ann, bo) => {
-    _ = bo.put("{run_slots}/2", amendment(1, "C", 20, 20))
+    _ = bo.put("{run_slots}/2", correction_of_one(1, "C", 20, 20))
 
     // Being the last to correct the record doesn't mean that Ann has seen it.
     expect correct_several(ann, "r1", `{"slots":[2],"rebake":true}`).text_at("slots.0.lot") == "C"
@@ -212,7 +212,7 @@ test "it doesn't overwrite a lot that someone else corrected, until the sender h
     expect correct_several(ann, "r1", `{"slots":[2,11],"lot":"B"}`).status() == 404
     expect ann.get(run_slots).body == before and ann.get("/lots/B").status() == 404
 
-    _ = ann.put("{run_slots}/2", amendment(3, "C", 20, 20))
+    _ = ann.put("{run_slots}/2", correction_of_one(3, "C", 20, 20))
     expect correct_several(ann, "r1", move).status() == 200
   })
 }
@@ -221,7 +221,8 @@ test "sending it again doesn't undo a correction that put a value back" {
   with_run((ann, bo) => {
     body = each(`{"slots":[1,2],"lot":"B"}`, `{"slots":[1,2],"rebake":true}`)
     expect correct_several(ann, "r1", body).status() == 200
-    expect bo.put("{run_slots}/2", with_rebake(amendment(2, "A", 20, 20), "false")).status() == 200
+    expect bo.put("{run_slots}/2", with_rebake(correction_of_one(2, "A", 20, 20), "false")).status()
+      == 200
     expect correct_several(ann, "r1", body).status() == 409
   })
 }
@@ -229,7 +230,7 @@ test "sending it again doesn't undo a correction that put a value back" {
 test "an inspector may change their own correction, or agree with another's" {
   with_run((ann, bo) => {
     expect correct_several(ann, "r1", `{"slots":[1,2],"lot":"B","rebake":true}`).status() == 200
-    _ = bo.put("{run_slots}/2", amendment(2, "B", 20, 19))
+    _ = bo.put("{run_slots}/2", correction_of_one(2, "B", 20, 19))
     own = correct_several(ann, "r1", `{"slots":[1,2],"lot":"C","rebake":false}`)
     expect own.text_at("slots.1.lot") == "C" and own.json_at("slots.1.rebake") == "false"
     expect correct_several(bo, "r1", `{"slots":[1,2],"lot":"C"}`).int_at("slots.0.version") == 4
@@ -248,7 +249,7 @@ test "repeating a colleague's rebake isn't seeing it, and is a correction that t
     _ = report(north, "d1", [slot(1, "P-1", 100, 90, 0, 10)])
     _ = report(north, "d2", [slot(1, "P-1", 50, 50), slot(2, "P-1", 10, 10)])
     second_slot = "/ovens/north/runs/d2/slots/2"
-    expect ann.put(second_slot, with_rebake(amendment(1, "P-1", 10, 10))).status() == 200
+    expect ann.put(second_slot, with_rebake(correction_of_one(1, "P-1", 10, 10))).status() == 200
     expect correct_several(bo, "d2", `{"slots": [1, 2], "rebake": true}`).status() == 200
     expect_already_corrected(correct_several(bo, "d2", `{"slots": [1, 2], "rebake": false}`), 2)
     expect_lot("P-1", "unmatched=50")
@@ -262,7 +263,7 @@ test "repeating a colleague's rebake isn't seeing it, and is a correction that t
       expect_already_corrected(correct_several(sender, "d2", unmark), 2)
     }
 
-    expect bo.put(second_slot, amendment(3, "P-1", 10, 10)).status() == 200
+    expect bo.put(second_slot, correction_of_one(3, "P-1", 10, 10)).status() == 200
     expect correct_several(bo, "d2", unmark).status() == 200
     expect_lot("P-1", "started=160 waiting=10 final_bp=9375")
   })
@@ -273,7 +274,8 @@ test "repeating a colleague's lot isn't seeing it, however often it's sent" {
     admin = log_in("admin")
     (north, ann, bo) = (controller(admin, "north"), inspector(admin, "ann"), inspector(admin, "bo"))
     _ = report(north, "d3", [slot(1, "P-2", 10, 9, 1), slot(2, "P-2", 10, 9, 1)])
-    expect ann.put("/ovens/north/runs/d3/slots/2", amendment(1, "P-3", 10, 9, 1)).status() == 200
+    expect ann.put("/ovens/north/runs/d3/slots/2", correction_of_one(1, "P-3", 10, 9, 1)).status()
+      == 200
     for _ in 0..2 {
       expect correct_several(bo, "d3", `{"slots": [1, 2], "lot": "P-3"}`).status() == 200
     }
@@ -290,7 +292,7 @@ test "a new inspector hasn't seen the corrections of an earlier one with the sam
     admin = log_in("admin")
     _ = report(controller(admin, "north"), "d5", [slot(1, "P-6", 10, 10)])
     (records, first_ann) = ("/ovens/north/runs/d5/slots", inspector(admin, "ann"))
-    expect first_ann.put("{records}/1", amendment(1, "P-7", 10, 10)).status() == 200
+    expect first_ann.put("{records}/1", correction_of_one(1, "P-7", 10, 10)).status() == 200
 
     ann = namesake(admin, "ann")
     expect_already_corrected(correct_several(ann, "d5", `{"slots": [1], "lot": "P-8"}`), 1)
@@ -298,7 +300,7 @@ test "a new inspector hasn't seen the corrections of an earlier one with the sam
     expect saved.text_at("slots.0.lot") == "P-7" and saved.int_at("slots.0.version") == 2
     expect saved.text_at("slots.0.correction.by") == "ann"
 
-    expect ann.put("{records}/1", amendment(2, "P-8", 10, 10)).status() == 200
+    expect ann.put("{records}/1", correction_of_one(2, "P-8", 10, 10)).status() == 200
     expect correct_several(ann, "d5", `{"slots": [1], "lot": "P-9"}`).status() == 200
   })
 }

@@ -33,7 +33,7 @@ pub data Outcome {
 pub Outcome is Json
 
 // What an inspector puts in place of an outcome. If it leaves `rebake` out, that stays as it is.
-pub data Amendment {
+pub data CorrectionOfOne {
   lot: Name,
   loaded: Count,
   good: Count,
@@ -42,21 +42,21 @@ pub data Amendment {
   rebake: Bool?,
 } where good + scrap + rework <= loaded, "good, scrap and rework together can't exceed loaded"
 
-pub Amendment is Json { null_is_none = false }
+pub CorrectionOfOne is Json { null_is_none = false }
 
-pub fn Amendment.applied_to(self, current: Outcome) -> Outcome {
+pub fn CorrectionOfOne.applied_to(self, current: Outcome) -> Outcome {
   // The code and its claims both call this, so only these claims would notice a mistake in it.
   claim result.lot == @lot and result.loaded == @loaded
   claim result.good == @good and result.scrap == @scrap and result.rework == @rework
   claim if @rebake is some(sent) { result.rebake == sent } else { result.rebake == current.rebake }
 
-  Amendment { lot, loaded, good, scrap, rework, rebake } = self
+  CorrectionOfOne { lot, loaded, good, scrap, rework, rebake } = self
   Outcome { lot, loaded, good, scrap, rework, rebake: rebake else current.rebake }
 }
 
 // What an inspector gives several records at once. Whatever it leaves out stays as it is.
-pub data Labels { lot: Name?, rebake: Bool? }
-pub Labels is Json { null_is_none = false }
+pub data CorrectionOfSeveral { lot: Name?, rebake: Bool? }
+pub CorrectionOfSeveral is Json { null_is_none = false }
 
 pub type Version = Int where it >= 1
 
@@ -74,7 +74,7 @@ pub data KnownTo { lot: List<Text> = [], rebake: List<Text> = [] }
 // The latest correction of a record. `reported` is what the controller sent, which is never counted
 // again, and is kept to recognize the controller's retries. Only older data has no `seen_by`, and
 // only older data has a `known_to`.
-pub data Correction {
+pub data LastCorrection {
   by: Text,
   at: Moment,
   reported: Outcome,
@@ -87,7 +87,7 @@ pub data SlotRecord {
   outcome: Outcome,
   reported_at: Moment,
   version: Version = 1,
-  correction: Correction? = none,
+  correction: LastCorrection? = none,
 }
 
 pub fn SlotRecord.reported(self) -> Outcome {
@@ -127,7 +127,12 @@ spec fn is_unseen(seen_by: List<Witness>?, person: Person) -> Bool {
 }
 
 // The record after a correction by someone who has seen it.
-pub fn SlotRecord.amended(self, by: Person, amendment: Amendment, now: Moment) -> SlotRecord {
+pub fn SlotRecord.with_correction_of_one(
+  self,
+  by: Person,
+  correction: CorrectionOfOne,
+  now: Moment,
+) -> SlotRecord {
   // They've now seen both values. Nobody else has seen one that they changed, or any more than
   // before.
   claim every person: Person {
@@ -142,7 +147,7 @@ pub fn SlotRecord.amended(self, by: Person, amendment: Amendment, now: Moment) -
         and (result.outcome.rebake != @outcome.rebake or is_unseen(@seen_by().rebake, person)))
   }
 
-  (outcome, seen_by) = (amendment.applied_to(@outcome), @seen_by())
+  (outcome, seen_by) = (correction.applied_to(@outcome), @seen_by())
   @corrected(by, outcome, now, SeenBy {
     lot: if outcome.lot != @outcome.lot {
       [:account(by.id)]
@@ -165,18 +170,23 @@ fn also_seen_by(take seen_by: List<Witness>?, by: Person) -> List<Witness>? {
 
 // The record after a correction by someone who may not have seen it. Returns none if that would
 // undo another's correction that they aren't known to have seen.
-pub fn SlotRecord.relabeled(self, by: Person, labels: Labels, now: Moment) -> SlotRecord? {
-  claim (result is none) == @is_overwritten_unseen(by, labels)
-  claim if result is some(record) { record.is_relabeling_of(self, by, labels, now) }
+pub fn SlotRecord.with_correction_of_several(
+  self,
+  by: Person,
+  correction: CorrectionOfSeveral,
+  now: Moment,
+) -> SlotRecord? {
+  claim (result is none) == @is_overwritten_unseen(by, correction)
+  claim if result is some(record) { record.is_result_of_several(self, by, correction, now) }
 
-  (lot, rebake) = (labels.lot else @outcome.lot, labels.rebake else @outcome.rebake)
+  (lot, rebake) = (correction.lot else @outcome.lot, correction.rebake else @outcome.rebake)
   seen_by = @seen_by()
   if lot != @outcome.lot and is_news_to(by, seen_by.lot) { return none }
   if rebake != @outcome.rebake and is_news_to(by, seen_by.rebake) { return none }
 
   @corrected(by, Outcome { ..@outcome, lot, rebake }, now, SeenBy {
-    lot: if labels.lot is none { seen_by.lot } else { given_by(seen_by.lot, by) },
-    rebake: if labels.rebake is none { seen_by.rebake } else { given_by(seen_by.rebake, by) },
+    lot: if correction.lot is none { seen_by.lot } else { given_by(seen_by.lot, by) },
+    rebake: if correction.rebake is none { seen_by.rebake } else { given_by(seen_by.rebake, by) },
   })
 }
 
@@ -186,24 +196,28 @@ fn given_by(seen_by: List<Witness>?, by: Person) -> List<Witness> {
   if is_news_to(by, seen_by) { [] } else { [:account(by.id)] }
 }
 
-pub spec fn SlotRecord.is_overwritten_unseen(self, by: Person, labels: Labels) -> Bool {
-  (labels.lot is some(lot) and lot != @outcome.lot and is_unseen(@seen_by().lot, by))
-    or (labels.rebake is some(rebake)
+pub spec fn SlotRecord.is_overwritten_unseen(
+  self,
+  by: Person,
+  correction: CorrectionOfSeveral,
+) -> Bool {
+  (correction.lot is some(lot) and lot != @outcome.lot and is_unseen(@seen_by().lot, by))
+    or (correction.rebake is some(rebake)
       and rebake != @outcome.rebake
       and is_unseen(@seen_by().rebake, by))
 }
 
 // It's `was` with the values given and the same counts, as one more correction. Nobody else has
 // seen a value that it gives, and nobody, not even its sender, has seen any more than before.
-pub spec fn SlotRecord.is_relabeling_of(
+pub spec fn SlotRecord.is_result_of_several(
   self,
   was: SlotRecord,
   by: Person,
-  labels: Labels,
+  correction: CorrectionOfSeveral,
   now: Moment,
 ) -> Bool {
-  @outcome.lot == (labels.lot else was.outcome.lot)
-    and @outcome.rebake == (labels.rebake else was.outcome.rebake)
+  @outcome.lot == (correction.lot else was.outcome.lot)
+    and @outcome.rebake == (correction.rebake else was.outcome.rebake)
     and @outcome.loaded == was.outcome.loaded
     and @outcome.good == was.outcome.good
     and @outcome.scrap == was.outcome.scrap
@@ -218,9 +232,10 @@ pub spec fn SlotRecord.is_relabeling_of(
       is_other = person.id != by.id
       if is_other or person == by {
         is_unseen(@seen_by().lot, person)
-            == (is_unseen(was.seen_by().lot, person) or (is_other and labels.lot is not none))
+            == (is_unseen(was.seen_by().lot, person) or (is_other and correction.lot is not none))
           and is_unseen(@seen_by().rebake, person)
-            == (is_unseen(was.seen_by().rebake, person) or (is_other and labels.rebake is not none))
+            == (is_unseen(was.seen_by().rebake, person)
+              or (is_other and correction.rebake is not none))
       }
     }
 }
@@ -238,6 +253,6 @@ fn SlotRecord.corrected(
   now: Moment,
   seen_by: SeenBy,
 ) -> SlotRecord {
-  correction = Correction { by: by.name, at: now, reported: @reported(), seen_by }
-  SlotRecord { ..self, outcome, version: @version + 1, correction }
+  last = LastCorrection { by: by.name, at: now, reported: @reported(), seen_by }
+  SlotRecord { ..self, outcome, version: @version + 1, correction: last }
 }

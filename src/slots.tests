@@ -5,9 +5,9 @@ fn as_reported() -> SlotRecord {
 }
 
 fn SlotRecord.put(self, by: Text, lot: Name, rebake: Bool? = none) -> SlotRecord {
-  @amended(
+  @with_correction_of_one(
     Person { id: by, name: "{by}'s name" },
-    Amendment { lot, loaded: 10, good: 5, scrap: 5, rework: 0, rebake },
+    CorrectionOfOne { lot, loaded: 10, good: 5, scrap: 5, rework: 0, rebake },
     Moment.epoch(),
   )
 }
@@ -27,7 +27,7 @@ test "a record knows who set its lot and its rebake, and who has seen them since
 }
 
 fn from_older_data(outcome: Outcome, version: Version) -> SlotRecord {
-  correction = Correction { by: "bo", at: Moment.epoch(), reported: first_report }
+  correction = LastCorrection { by: "bo", at: Moment.epoch(), reported: first_report }
   SlotRecord { ..as_reported(), outcome, version, correction }
 }
 
@@ -43,7 +43,7 @@ test "in the oldest data, the last inspector set whatever may have been correcte
 
 test "in older data, a value that was known to nobody hadn't been set" {
   known_to = KnownTo { rebake: ["ann", "bo"] }
-  correction = Correction { by: "bo", at: Moment.epoch(), reported: first_report, known_to }
+  correction = LastCorrection { by: "bo", at: Moment.epoch(), reported: first_report, known_to }
   record = SlotRecord { ..as_reported(), version: 3, correction }
   expect record.seen_by() == SeenBy { rebake: [:named("ann"), :named("bo")] }
 }

@@ -4,7 +4,9 @@ import server/saved_state { Tx }
 import server/store
 import ./access { Controller, Inspector }
 import ./names { Name, fits_in_path, has_visible_ends }
-import ./slots { Amendment, Labels, Outcome, SlotId, SlotNumber, SlotRecord, Version }
+import ./slots {
+  CorrectionOfOne, CorrectionOfSeveral, Outcome, SlotId, SlotNumber, SlotRecord, Version,
+}
 
 // An oven is known from the time that it's first given a key.
 pub data Oven { added_at: Moment }
@@ -274,12 +276,12 @@ pub fn State.report(
 }
 
 // Replaces the record that the inspector saw, whose version is `seen`, and returns the new one.
-pub fn State.correct(
+pub fn State.correct_one(
   edit self,
   by: Inspector,
   id: SlotId,
   seen: Version,
-  amendment: Amendment,
+  correction: CorrectionOfOne,
   now: Moment,
 ) -> SlotRecord {
   claim succeeds == ((old @slots).row(id)?.version == seen)
@@ -287,8 +289,8 @@ pub fn State.correct(
   claim @slots.differs_only_at(old @slots, id)
   claim if fails { identical(self, old self) }
   claim if succeeds and (old @slots).row(id) is some(earlier) {
-    result == earlier.amended(by.person, amendment, now)
-      and result.outcome == amendment.applied_to(earlier.outcome)
+    result == earlier.with_correction_of_one(by.person, correction, now)
+      and result.outcome == correction.applied_to(earlier.outcome)
       and result.version == earlier.version + 1
       and result.reported_at == earlier.reported_at
       and result.correction is some(last)
@@ -299,7 +301,7 @@ pub fn State.correct(
 
   // Every other lot keeps its revision, and so its summary.
   claim every lot: Text {
-    lot == amendment.lot
+    lot == correction.lot
       or lot == (old @slots).row(id)?.outcome.lot
       or @lots.row(lot) == (old @lots).row(lot)
   }
@@ -312,40 +314,40 @@ pub fn State.correct(
     fail error.conflict("the record is now at version {was.version}", code: "stale_version")
   }
 
-  record = was.amended(by.person, amendment, now)
+  record = was.with_correction_of_one(by.person, correction, now)
   @replace(id, was, record)
   record
 }
 
-// Gives one record these labels, and returns it. No version says what the inspector saw, so this
-// fails if it could overwrite a correction that they haven't.
-pub fn State.relabel(
+// Corrects one of the records that a correction of several lists, and returns it. No version says
+// what the inspector saw, so this fails if it could overwrite a correction that they haven't.
+pub fn State.correct_one_of_several(
   edit self,
   by: Inspector,
   id: SlotId,
-  labels: Labels,
+  correction: CorrectionOfSeveral,
   now: Moment,
 ) -> SlotRecord {
   claim succeeds
     == ((old @slots).row(id) is some(earlier)
-      and not earlier.is_overwritten_unseen(by.person, labels))
+      and not earlier.is_overwritten_unseen(by.person, correction))
   claim if succeeds { @slots.row(id) == result }
   claim @slots.differs_only_at(old @slots, id)
   claim if succeeds and (old @slots).row(id) is some(earlier) {
-    result.is_relabeling_of(earlier, by.person, labels, now)
+    result.is_result_of_several(earlier, by.person, correction, now)
   }
 
   claim if succeeds { @has_revised_lots(old self) }
 
   // Every other lot keeps its revision, and so its summary.
   claim every lot: Text {
-    lot == labels.lot
+    lot == correction.lot
       or lot == (old @slots).row(id)?.outcome.lot
       or @lots.row(lot) == (old @lots).row(lot)
   }
 
   was = error.found(@slots.get(id))
-  record = was.relabeled(by.person, labels, now) else fail error.conflict(
+  record = was.with_correction_of_several(by.person, correction, now) else fail error.conflict(
     "slot {id.2} was already corrected by someone else, so look at it and correct it singly",
     code: "already_corrected",
   )

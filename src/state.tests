@@ -1,7 +1,7 @@
 // These tests break each rule in `State.rules` on purpose. The routes never do, so nothing else
 // would notice if a rule were weakened or removed.
 import server/members
-import ./slots { Correction }
+import ./slots { LastCorrection }
 
 // Returns the message or name of the first rule that the edit breaks. Ann makes it, or else a key.
 fn broken_rule(before: State, role: Int, by_key: Bool = false, make_edit: fn(edit State)) -> Text? {
@@ -35,7 +35,7 @@ fn add_slot(edit state: State) {
 
 // Moves the slot to lot B, as a correction does, but revises only these lots.
 fn move_slot(edit state: State, version: Version, revised: [Str]) {
-  correction = Correction { by: "ann", at: Moment.epoch(), reported: outcome("A", 9) }
+  correction = LastCorrection { by: "ann", at: Moment.epoch(), reported: outcome("A", 9) }
   state.slots.put(slot_id, SlotRecord {
     outcome: outcome("B", 9),
     reported_at: Moment.epoch(),
@@ -98,14 +98,14 @@ test "a correction names the inspector who made it" {
     "A", "B",
   ])) == rule
 
-  signed = Correction { by: "ann", at: Moment.epoch(), reported: outcome("A", 9) }
+  signed = LastCorrection { by: "ann", at: Moment.epoch(), reported: outcome("A", 9) }
   expect broken_by_signing(signed) is none
   expect broken_by_signing(none) == rule
-  expect broken_by_signing(Correction { ..signed, by: "bo" }) == rule
-  expect broken_by_signing(Correction { ..signed, at: Moment.epoch() + 1s }) == rule
+  expect broken_by_signing(LastCorrection { ..signed, by: "bo" }) == rule
+  expect broken_by_signing(LastCorrection { ..signed, at: Moment.epoch() + 1s }) == rule
 }
 
-fn broken_by_signing(correction: Correction?) -> Text? {
+fn broken_by_signing(correction: LastCorrection?) -> Text? {
   record = SlotRecord {
     outcome: outcome("A", 9),
     reported_at: Moment.epoch(),

@@ -1,5 +1,7 @@
 import server/scenarios { anonymous }
-import ./plant { controller, correct, first_slot, log_in, report, slot, with_rebake, with_server }
+import ./plant {
+  controller, correct_one, first_slot, log_in, report, slot, with_rebake, with_server,
+}
 
 with scenarios
 
@@ -78,7 +80,7 @@ test "an open board is told of each report and correction, and not of a retry" {
     expect events.next(100ms).header("event") == "changed"
     expect board.get("/").body.contains("<b>9000</b>")
 
-    _ = correct(admin, first_slot, 1, "A", 10, 4)
+    _ = correct_one(admin, first_slot, 1, "A", 10, 4)
     expect events.next(100ms).header("event") == "changed"
     expect board.get("/").body.contains("<b>4000</b>")
 

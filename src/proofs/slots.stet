@@ -1,7 +1,7 @@
 // No series of corrections lets an inspector undo one that they haven't seen.
 part of slots
 
-type Change = singly(Amendment) | several(Labels)
+type Change = one(CorrectionOfOne) | several(CorrectionOfSeveral)
 
 // One accepted correction of a record.
 data Step { was: SlotRecord, by: Person, change: Change, at: Moment, record: SlotRecord }
@@ -23,11 +23,13 @@ pub proof fn a_correction_is_not_undone(steps: [Step], person: Person) {
   require every i in 1..steps.size { steps[i].was == steps[i - 1].record }
   require every step in steps {
     match step.change {
-      :singly(amendment) => step.by != person
-        and step.was.amended(step.by, amendment, step.at) returns _
-        and step.record == step.was.amended(step.by, amendment, step.at)
-      :several(labels) => step.was.relabeled(step.by, labels, step.at) returns _
-        and step.record == step.was.relabeled(step.by, labels, step.at)
+      :one(correction) => step.by != person
+        and step.was.with_correction_of_one(step.by, correction, step.at) returns _
+        and step.record == step.was.with_correction_of_one(step.by, correction, step.at)
+      :several(correction) => step.was.with_correction_of_several(
+        step.by, correction, step.at,
+      ) returns _
+        and step.record == step.was.with_correction_of_several(step.by, correction, step.at)
     }
   }
 
