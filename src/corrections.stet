@@ -10,7 +10,7 @@ import ./records { SlotView, slot_view }
 import ./slots {
   CorrectionOfOne, CorrectionOfSeveral, SlotId, SlotNumber, Version, check_listed_once,
 }
-import ./state { State, database, revising_carries_over }
+import ./state { State, database, lot_rules_carry_over }
 
 pub fn add_routes(edit router: http.Router<Text>) {
   router.write("PUT /ovens/:oven/runs/:run/slots/:slot", correct_one)
@@ -113,7 +113,7 @@ fn correct_each_of_several(
       or state.slots.row(id) == (old state.slots).row(id)
   }
 
-  claim if succeeds { state.has_revised_lots(old state) }
+  claim if succeeds { state.keeps_lot_rules(old state) }
 
   check_listed_once(numbers)
   for slot in numbers {
@@ -124,7 +124,7 @@ fn correct_each_of_several(
   for done, slot in numbers {
     // The rules compare the end of the change with its start, so this has to span every slot so
     // far.
-    invariant state.has_revised_lots(old state)
+    invariant state.keeps_lot_rules(old state)
     invariant every i in done..numbers.size {
       state.slots.row((oven, run, numbers[i])) == (old state.slots).row((oven, run, numbers[i]))
     }
@@ -139,7 +139,7 @@ fn correct_each_of_several(
     spec earlier = state
     id: SlotId = (oven, run, slot)
     views.push(slot_view(id, state.correct_one_of_several(by, id, correction, now)))
-    proof revising_carries_over(old state, earlier, state)
+    proof lot_rules_carry_over(old state, earlier, state)
   }
 
   views

@@ -1,4 +1,6 @@
 // The stored data, and the rules that every change to it has to follow.
+part proofs/state
+
 import error
 import server/saved_state { Tx }
 import server/store
@@ -108,9 +110,9 @@ pub State is saved_state.Stored {
     proved require kept_only_forward
 
     summary_ends = slots.all_changes(before.slots, (_, old_record, new_record) => {
-      (old_record is not some(was) or after.is_revised_since(before.revision, was.outcome.lot))
+      (old_record is not some(was) or after.has_ended_summary(before.revision, was.outcome.lot))
         and (new_record is not some(now)
-          or after.is_revised_since(before.revision, now.outcome.lot))
+          or after.has_ended_summary(before.revision, now.outcome.lot))
     })
 
     kept_summary_ends = tx.keeps_rule("a change to a record ends its lot's summary", summary_ends)
@@ -122,83 +124,6 @@ pub State is saved_state.Stored {
       proved require if before.is_valid() { after.follows(before) }
     }
   }
-}
-
-pub spec fn State.records_of(self, lot: Str) -> SpecMap<SlotId, SlotRecord> {
-  @slots.rows_with(it => it.lot, lot)
-}
-
-// The record at `id`, if it's one of this lot's.
-pub spec fn State.record_in(self, lot: Text, id: SlotId) -> SlotRecord? {
-  if @slots.row(id)?.outcome.lot == lot { @slots.row(id) } else { none }
-}
-
-// Every record's lot is listed, and no lot has a revision that's still to be given out.
-pub spec fn State.is_valid(self) -> Bool {
-  is_listed = every id: SlotId {
-    if @slots.row(id) is some(record) { @lots.row(record.outcome.lot) is not none }
-  }
-
-  is_listed and every lot: Text {
-    if @lots.row(lot) is some(row) { row.revision <= @revision }
-  }
-}
-
-// Each lot either has a revision that was given out after `earlier`, or is just as it was then.
-pub spec fn State.follows(self, earlier: State) -> Bool {
-  @revision >= earlier.revision and every lot: Text {
-    if @lots.row(lot) is some(row) and row.revision <= earlier.revision {
-      earlier.lots.row(lot) == row
-        and every id: SlotId { @record_in(lot, id) == earlier.record_in(lot, id) }
-    }
-  }
-}
-
-// With the last lines of `rules`, these two show that every state that the server is ever in is
-// valid, and follows all the ones before it.
-pub proof fn new_state_is_valid() { claim State {}.is_valid() }
-
-pub proof fn follows_through(first: State, second: State, third: State) {
-  require second.follows(first), third.follows(second)
-  claim first.follows(first) and third.follows(first)
-}
-
-// A lot and a revision stand for one set of records for good, even if the lot has left the board
-// and come back. The cache of summaries relies on that.
-pub proof fn revision_fixes_records(earlier: State, later: State, lot: Text) {
-  require earlier.is_valid(), later.follows(earlier)
-  require earlier.lots.row(lot) is not none, later.lots.row(lot) == earlier.lots.row(lot)
-  claim every id: SlotId { later.record_in(lot, id) == earlier.record_in(lot, id) }
-}
-
-// What `rules` asks of the lots, in a form that carries over from one edit of a change to the next.
-pub spec fn State.has_revised_lots(self, before: State) -> Bool {
-  lots_are_right = every lot: Text {
-    @is_up_to_date(before.revision, lot)
-      or (@lots.row(lot) == before.lots.row(lot)
-        and @records_of(lot).size() == before.records_of(lot).size())
-  }
-
-  @revision >= before.revision and lots_are_right and every id: SlotId {
-    @slots.row(id) == before.slots.row(id)
-      or (before.slots.row(id) is some(was)
-        and @slots.row(id) is some(now)
-        and @is_up_to_date(before.revision, was.outcome.lot)
-        and @is_up_to_date(before.revision, now.outcome.lot))
-  }
-}
-
-spec fn State.is_up_to_date(self, since: Int, lot: Text) -> Bool {
-  if @lots.row(lot) is some(row) {
-    since < row.revision <= @revision and @records_of(lot).size() > 0
-  } else {
-    @records_of(lot).size() == 0
-  }
-}
-
-pub proof fn revising_carries_over(first: State, second: State, third: State) {
-  require second.has_revised_lots(first), third.has_revised_lots(second)
-  claim third.has_revised_lots(first)
 }
 
 // Tests the name of each oven, run and lot that `before` didn't have.
@@ -230,7 +155,8 @@ pub fn State.has_open_rework(self, lot: Str) -> Bool {
   @slots.sum_by(it => it.lot, lot) != @slots.sum_by(it => it.rebakes, lot)
 }
 
-fn State.is_revised_since(self, revision: Int, lot: Str) -> Bool {
+// Whether no summary of the lot from `revision` or earlier can be shown any more.
+fn State.has_ended_summary(self, revision: Int, lot: Str) -> Bool {
   if @lots.get(lot) is some(row) { row.revision > revision } else { not @has_records(lot) }
 }
 
@@ -337,7 +263,7 @@ pub fn State.correct_one_of_several(
     result.is_result_of_several(earlier, by.person, correction, now)
   }
 
-  claim if succeeds { @has_revised_lots(old self) }
+  claim if succeeds { @keeps_lot_rules(old self) }
 
   // Every other lot keeps its revision, and so its summary.
   claim every lot: Text {
