@@ -4,13 +4,11 @@ import format
 import json { Json }
 import server/http { Request, Response, SignedIn }
 import server/verbs { Verbs }
-import ./access { Inspector }
+import ./access
 import ./names { Name }
 import ./records { SlotView, slot_view }
-import ./slots {
-  CorrectionOfOne, CorrectionOfSeveral, SlotId, SlotNumber, Version, check_listed_once,
-}
-import ./state { State, database, lot_rules_carry_over }
+import ./slots { CorrectionOfOne, CorrectionOfSeveral, SlotId, SlotNumber, Version }
+import ./state { State, database }
 
 pub fn add_routes(edit router: http.Router<Text>) {
   router.write("PUT /ovens/:oven/runs/:run/slots/:slot", correct_one)
@@ -63,7 +61,7 @@ fn correct_several(
   sent: CorrectSeveralBody,
 ) -> Response {
   // What's corrected is what was sent, under the path's oven and run.
-  claim before correct_each_of_several(_, _, saved_oven, saved_run, listed, given, _) {
+  claim before State.correct_several(_, _, saved_oven, saved_run, listed, given, _) {
     saved_oven == oven
       and saved_run == run
       and is_permutation(listed, sent.slots)
@@ -80,67 +78,8 @@ fn correct_several(
   database.write(request, caller, (state, tx) => {
     by = access.inspector(tx)
     if correction.lot is some(lot) and not state.lots.has(lot) { names.check_new("lot", lot) }
-    slots = correct_each_of_several(edit state, by, oven, run, numbers, correction, tx.now)
+    corrected = state.correct_several(by, oven, run, numbers, correction, tx.now)
+    slots = List.filled_by(numbers.size, i => slot_view((oven, run, numbers[i]), corrected[i]))
     http.json_of(200, CorrectSeveralReply { slots })
   })
-}
-
-fn correct_each_of_several(
-  edit state: State,
-  by: Inspector,
-  oven: Name,
-  run: Name,
-  numbers: [SlotNumber],
-  correction: CorrectionOfSeveral,
-  now: Moment,
-) -> List<SlotView> {
-  claim succeeds
-    == (numbers.all_distinct(slot => slot) and every slot in numbers {
-      (old state.slots).row((oven, run, slot)) is some(was)
-        and not was.is_overwritten_unseen(by.person, correction)
-    })
-
-  claim if succeeds {
-    every slot in numbers {
-      (old state.slots).row((oven, run, slot)) is some(was)
-        and state.slots.row((oven, run, slot)) is some(record)
-        and record.is_result_of_several(was, by.person, correction, now)
-    }
-  }
-
-  claim every id: SlotId {
-    (id.0 == oven and id.1 == run and numbers.any(slot => slot == id.2))
-      or state.slots.row(id) == (old state.slots).row(id)
-  }
-
-  claim if succeeds { state.keeps_lot_rules(old state) }
-
-  check_listed_once(numbers)
-  for slot in numbers {
-    if not state.slots.has((oven, run, slot)) { fail error.not_found("slot {slot} has no record") }
-  }
-
-  var views = List<SlotView>()
-  for done, slot in numbers {
-    // The rules compare the end of the change with its start, so this has to span every slot so
-    // far.
-    invariant state.keeps_lot_rules(old state)
-    invariant every i in done..numbers.size {
-      state.slots.row((oven, run, numbers[i])) == (old state.slots).row((oven, run, numbers[i]))
-    }
-
-    invariant every i in 0..done {
-      (old state.slots).row((oven, run, numbers[i])) is some(was)
-        and not was.is_overwritten_unseen(by.person, correction)
-        and state.slots.row((oven, run, numbers[i])) is some(record)
-        and record.is_result_of_several(was, by.person, correction, now)
-    }
-
-    spec earlier = state
-    id: SlotId = (oven, run, slot)
-    views.push(slot_view(id, state.correct_one_of_several(by, id, correction, now)))
-    proof lot_rules_carry_over(old state, earlier, state)
-  }
-
-  views
 }

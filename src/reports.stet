@@ -1,11 +1,10 @@
 // The route by which an oven's controller reports a run's slots.
-import format
 import json { Json }
 import server/http { Request, Response, SignedIn }
 import server/verbs { Verbs }
-import ./access { Controller }
+import ./access
 import ./names { Name }
-import ./slots { Outcome, SlotNumber, check_listed_once }
+import ./slots { SlotReport, check_listed_once }
 import ./state { State, database }
 
 pub fn add_routes(edit router: http.Router<Text>) {
@@ -15,9 +14,7 @@ pub fn add_routes(edit router: http.Router<Text>) {
   )
 }
 
-data SlotReport { slot: SlotNumber, outcome: format.Flat<Outcome> }
-data RunReport is Json { slots: List<SlotReport> }
-data Receipt is Json { added: Int, repeated: Int }
+data ReportBody is Json { slots: List<SlotReport> }
 
 // All of the report's slots are saved, or none are.
 fn add_report(
@@ -25,23 +22,23 @@ fn add_report(
   request: Request,
   oven: Str,
   run: Str,
-  sent: RunReport,
+  sent: ReportBody,
 ) -> Response {
   // What's saved is what was sent, under the path's oven and run.
-  claim before State.report(_, by, saved_run, slot, outcome, _) {
+  claim before State.report_slot(_, by, saved_run, slot, outcome, _) {
     by.oven == oven
       and saved_run == run
       and sent.slots.any(item => item.slot == slot and item.outcome.value == outcome)
   }
 
-  claim before save_slots(_, _, _, items, _) { items == sent.slots }
+  claim before State.report(_, _, _, items, _) { items == sent.slots }
 
   (oven_name, run_name) = (names.from_path("oven", oven), names.from_path("run", run))
   check_listed_once(sent.slots.map(item => item.slot))
   database.write(request, caller, (state, tx) => {
     by = access.controller(tx, caller, oven_name)
     check_new_names(state, oven_name, run_name, sent.slots)
-    receipt = save_slots(edit state, by, run_name, sent.slots, tx.now)
+    receipt = state.report(by, run_name, sent.slots, tx.now)
     status: u16 = if receipt.added > 0 { 201 } else { 200 }
     http.json_of(status, receipt)
   })
@@ -66,37 +63,4 @@ fn check_new_names(state: State, oven: Name, run: Name, items: [SlotReport]) {
       names.check_new("slots[{index}].lot", lot)
     }
   }
-}
-
-fn save_slots(
-  edit state: State,
-  by: Controller,
-  run: Name,
-  items: [SlotReport],
-  now: Moment,
-) -> Receipt {
-  // A receipt means that every slot is on record as it was sent.
-  claim if succeeds {
-    every item in items { is_saved(state, by.oven, run, item) }
-  }
-
-  claim if succeeds {
-    result.added == state.slots.size() - old state.slots.size()
-      and result.added + result.repeated == items.size
-  }
-
-  var added = 0
-  for item in items {
-    // Each report that returns true has added one record, and the others have added none.
-    invariant added == state.slots.size() - old state.slots.size()
-
-    if state.report(by, run, item.slot, item.outcome.value, now) { added += 1 }
-  }
-
-  Receipt { added, repeated: items.size - added }
-}
-
-spec fn is_saved(state: State, oven: Text, run: Text, item: SlotReport) -> Bool {
-  state.slots.row((oven, run, item.slot)) is some(record)
-    and record.reported() == item.outcome.value
 }

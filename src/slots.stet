@@ -2,6 +2,7 @@
 part proofs/slots
 
 import error
+import format
 import json { Json }
 import ./access { Person }
 import ./names { Name }
@@ -31,6 +32,10 @@ pub data Outcome {
 } where good + scrap + rework <= loaded, "good, scrap and rework together can't exceed loaded"
 
 pub Outcome is Json
+
+// What a controller sends about one slot.
+pub data SlotReport { slot: SlotNumber, outcome: format.Flat<Outcome> }
+pub SlotReport is Json
 
 // What an inspector puts in place of an outcome. If it leaves `rebake` out, that stays as it is.
 pub data CorrectionOfOne {

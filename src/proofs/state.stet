@@ -14,6 +14,11 @@ pub spec fn State.record_in(self, lot: Text, id: SlotId) -> SlotRecord? {
   if @slots.row(id)?.outcome.lot == lot { @slots.row(id) } else { none }
 }
 
+// The slot is on record, as having been reported like this.
+spec fn State.has_report(self, oven: Text, run: Text, item: SlotReport) -> Bool {
+  @slots.row((oven, run, item.slot)) is some(record) and record.reported() == item.outcome.value
+}
+
 // Every record's lot is listed, and no lot has a revision that's still to be given out.
 pub spec fn State.is_valid(self) -> Bool {
   is_listed = every id: SlotId {
@@ -56,7 +61,7 @@ pub proof fn revision_fixes_records(earlier: State, later: State, lot: Text) {
 // For the middle of one change, which began at `before`: what `rules` will ask of the lots when it
 // ends, in a form that carries over from one edit to the next. A loop of corrections needs this. It
 // says more than `follows`, such as that a lot with no records has gone.
-pub spec fn State.keeps_lot_rules(self, before: State) -> Bool {
+spec fn State.keeps_lot_rules(self, before: State) -> Bool {
   lots_are_right = every lot: Text {
     @was_revised(before.revision, lot)
       or (@lots.row(lot) == before.lots.row(lot)
@@ -81,7 +86,7 @@ spec fn State.was_revised(self, since: Int, lot: Text) -> Bool {
   }
 }
 
-pub proof fn lot_rules_carry_over(first: State, second: State, third: State) {
+proof fn lot_rules_carry_over(first: State, second: State, third: State) {
   require second.keeps_lot_rules(first), third.keeps_lot_rules(second)
   claim third.keeps_lot_rules(first)
 }
