@@ -1,5 +1,5 @@
 // What is recorded about one slot of one oven run.
-part proofs/slots
+part seen_formats, proofs/slots
 
 import error
 import format
@@ -65,20 +65,13 @@ pub CorrectionOfSeveral is Json { null_is_none = false }
 
 pub type Version = Int where it >= 1
 
-// An inspector who has seen a correction. Older data has only a name, which stands for whoever has
-// that name now.
-pub type Witness = account(id: Text) | named(Text)
-
 // For a record's lot and its rebake, the inspectors who have seen every correction that set it,
 // which may be nobody. Each is none until a correction sets it.
 pub data SeenBy { lot: List<Witness>? = none, rebake: List<Witness>? = none }
 
-// What older data has in place of a SeenBy. Each list of names is empty until a correction sets it.
-pub data KnownTo { lot: List<Text> = [], rebake: List<Text> = [] }
-
 // The latest correction of a record. `reported` is what the controller sent, which is never counted
-// again, and is kept to recognize the controller's retries. Only older data has no `seen_by`, and
-// only older data has a `known_to`.
+// again, and is kept to recognize the controller's retries. Read the last two only through
+// `SlotRecord.seen_by`, in seen_formats.stet.
 pub data LastCorrection {
   by: Text,
   at: Moment,
@@ -100,25 +93,6 @@ pub fn SlotRecord.reported(self) -> Outcome {
   claim if @correction is some(last) { result == last.reported } else { result == @outcome }
 
   @correction?.reported else @outcome
-}
-
-pub fn SlotRecord.seen_by(self) -> SeenBy {
-  last = @correction else return SeenBy {}
-  if last.seen_by is some(seen_by) { return seen_by }
-
-  // In the oldest data, the last inspector saw the whole record. If there were others before them,
-  // a value that matches the report may have been changed and put back.
-  had_others = @version > 2
-  known_to = last.known_to else KnownTo {
-    lot: if had_others or @outcome.lot != last.reported.lot { [last.by] } else { [] },
-    rebake: if had_others or @outcome.rebake != last.reported.rebake { [last.by] } else { [] },
-  }
-
-  SeenBy { lot: by_name(known_to.lot), rebake: by_name(known_to.rebake) }
-}
-
-fn by_name(names: [Text]) -> List<Witness>? {
-  if names.is_empty() { none } else { names.map(name => Witness.named(name)) }
 }
 
 // A correction set the value, and this inspector isn't known to have seen that.
@@ -154,13 +128,9 @@ pub fn SlotRecord.with_correction_of_one(
 
   (outcome, seen_by) = (correction.applied_to(@outcome), @seen_by())
   @corrected(by, outcome, now, SeenBy {
-    lot: if outcome.lot != @outcome.lot {
-      [:account(by.id)]
-    } else {
-      also_seen_by(seen_by.lot, by)
-    },
+    lot: if outcome.lot != @outcome.lot { [Witness.of(by)] } else { also_seen_by(seen_by.lot, by) },
     rebake: if outcome.rebake != @outcome.rebake {
-      [:account(by.id)]
+      [Witness.of(by)]
     } else {
       also_seen_by(seen_by.rebake, by)
     },
@@ -169,7 +139,7 @@ pub fn SlotRecord.with_correction_of_one(
 
 fn also_seen_by(take seen_by: List<Witness>?, by: Person) -> List<Witness>? {
   var witnesses = try seen_by
-  witnesses.push_unique(:account(by.id))
+  witnesses.push_unique(Witness.of(by))
   witnesses
 }
 
@@ -198,7 +168,7 @@ pub fn SlotRecord.with_correction_of_several(
 // An inspector who repeats a value that they haven't seen still hasn't seen it, and nobody else has
 // seen their correction.
 fn given_by(seen_by: List<Witness>?, by: Person) -> List<Witness> {
-  if is_news_to(by, seen_by) { [] } else { [:account(by.id)] }
+  if is_news_to(by, seen_by) { [] } else { [Witness.of(by)] }
 }
 
 pub spec fn SlotRecord.is_overwritten_unseen(
@@ -246,9 +216,7 @@ pub spec fn SlotRecord.is_result_of_several(
 }
 
 fn is_news_to(by: Person, seen_by: List<Witness>?) -> Bool {
-  seen_by is some(witnesses)
-    and not witnesses.has(:account(by.id))
-    and not witnesses.has(:named(by.name))
+  seen_by is some(witnesses) and not witnesses.any(witness => witness.stands_for(by))
 }
 
 fn SlotRecord.corrected(
