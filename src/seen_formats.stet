@@ -1,5 +1,5 @@
 // How a record saves who has seen its corrections, in today's format and two older ones. The rule
-// gets a SeenBy from any of them, and doesn't need to know which it was.
+// in seen.stet gets a SeenBy from any of them, and doesn't need to know which it was.
 part of slots
 
 // An inspector who has seen a correction. The older formats have only a name, which stands for

@@ -1,5 +1,5 @@
 // What is recorded about one slot of one oven run.
-part seen_formats, proofs/slots
+part seen, seen_formats, proofs/slots
 
 import error
 import format
@@ -63,15 +63,15 @@ pub fn CorrectionOfOne.applied_to(self, current: Outcome) -> Outcome {
 pub data CorrectionOfSeveral { lot: Name?, rebake: Bool? }
 pub CorrectionOfSeveral is Json { null_is_none = false }
 
+fn CorrectionOfSeveral.applied_to(self, current: Outcome) -> Outcome {
+  Outcome { ..current, lot: @lot else current.lot, rebake: @rebake else current.rebake }
+}
+
 pub type Version = Int where it >= 1
 
-// For a record's lot and its rebake, the inspectors who have seen every correction that set it,
-// which may be nobody. Each is none until a correction sets it.
-pub data SeenBy { lot: List<Witness>? = none, rebake: List<Witness>? = none }
-
 // The latest correction of a record. `reported` is what the controller sent, which is never counted
-// again, and is kept to recognize the controller's retries. Read the last two only through
-// `SlotRecord.seen_by`, in seen_formats.stet.
+// again, and is kept to recognize the controller's retries. Read `known_to` and `seen_by` only
+// through `SlotRecord.seen_by`, in seen_formats.stet.
 pub data LastCorrection {
   by: Text,
   at: Moment,
@@ -95,16 +95,6 @@ pub fn SlotRecord.reported(self) -> Outcome {
   @correction?.reported else @outcome
 }
 
-// A correction set the value, and this inspector isn't known to have seen that.
-spec fn is_unseen(seen_by: List<Witness>?, person: Person) -> Bool {
-  seen_by is some(witnesses) and every witness in witnesses {
-    match witness {
-      :account(id) => id != person.id
-      :named(name) => name != person.name
-    }
-  }
-}
-
 // The record after a correction by someone who has seen it.
 pub fn SlotRecord.with_correction_of_one(
   self,
@@ -112,35 +102,15 @@ pub fn SlotRecord.with_correction_of_one(
   correction: CorrectionOfOne,
   now: Moment,
 ) -> SlotRecord {
-  // They've now seen both values. Nobody else has seen one that they changed, or any more than
+  // They've now seen both fields. Nobody else has seen one that they changed, or any more than
   // before.
-  claim every person: Person {
-    is_unseen(result.seen_by().lot, person)
-      == (person.id != by.id
-        and (result.outcome.lot != @outcome.lot or is_unseen(@seen_by().lot, person)))
+  claim every field: Field, person: Person {
+    result.is_unseen(field, person)
+      == (person.id != by.id and (not result.agrees_on(field, self) or @is_unseen(field, person)))
   }
 
-  claim every person: Person {
-    is_unseen(result.seen_by().rebake, person)
-      == (person.id != by.id
-        and (result.outcome.rebake != @outcome.rebake or is_unseen(@seen_by().rebake, person)))
-  }
-
-  (outcome, seen_by) = (correction.applied_to(@outcome), @seen_by())
-  @corrected(by, outcome, now, SeenBy {
-    lot: if outcome.lot != @outcome.lot { [Witness.of(by)] } else { also_seen_by(seen_by.lot, by) },
-    rebake: if outcome.rebake != @outcome.rebake {
-      [Witness.of(by)]
-    } else {
-      also_seen_by(seen_by.rebake, by)
-    },
-  })
-}
-
-fn also_seen_by(take seen_by: List<Witness>?, by: Person) -> List<Witness>? {
-  var witnesses = try seen_by
-  witnesses.push_unique(Witness.of(by))
-  witnesses
+  outcome = correction.applied_to(@outcome)
+  @corrected(by, outcome, now, @seen_by().after_correction_of_one(by, @outcome, outcome))
 }
 
 // The record after a correction by someone who may not have seen it. Returns none if that would
@@ -154,69 +124,9 @@ pub fn SlotRecord.with_correction_of_several(
   claim (result is none) == @is_overwritten_unseen(by, correction)
   claim if result is some(record) { record.is_result_of_several(self, by, correction, now) }
 
-  (lot, rebake) = (correction.lot else @outcome.lot, correction.rebake else @outcome.rebake)
-  seen_by = @seen_by()
-  if lot != @outcome.lot and is_news_to(by, seen_by.lot) { return none }
-  if rebake != @outcome.rebake and is_news_to(by, seen_by.rebake) { return none }
-
-  @corrected(by, Outcome { ..@outcome, lot, rebake }, now, SeenBy {
-    lot: if correction.lot is none { seen_by.lot } else { given_by(seen_by.lot, by) },
-    rebake: if correction.rebake is none { seen_by.rebake } else { given_by(seen_by.rebake, by) },
-  })
-}
-
-// An inspector who repeats a value that they haven't seen still hasn't seen it, and nobody else has
-// seen their correction.
-fn given_by(seen_by: List<Witness>?, by: Person) -> List<Witness> {
-  if is_news_to(by, seen_by) { [] } else { [Witness.of(by)] }
-}
-
-pub spec fn SlotRecord.is_overwritten_unseen(
-  self,
-  by: Person,
-  correction: CorrectionOfSeveral,
-) -> Bool {
-  (correction.lot is some(lot) and lot != @outcome.lot and is_unseen(@seen_by().lot, by))
-    or (correction.rebake is some(rebake)
-      and rebake != @outcome.rebake
-      and is_unseen(@seen_by().rebake, by))
-}
-
-// It's `was` with the values given and the same counts, as one more correction. Nobody else has
-// seen a value that it gives, and nobody, not even its sender, has seen any more than before.
-pub spec fn SlotRecord.is_result_of_several(
-  self,
-  was: SlotRecord,
-  by: Person,
-  correction: CorrectionOfSeveral,
-  now: Moment,
-) -> Bool {
-  @outcome.lot == (correction.lot else was.outcome.lot)
-    and @outcome.rebake == (correction.rebake else was.outcome.rebake)
-    and @outcome.loaded == was.outcome.loaded
-    and @outcome.good == was.outcome.good
-    and @outcome.scrap == was.outcome.scrap
-    and @outcome.rework == was.outcome.rework
-    and @version == was.version + 1
-    and @reported_at == was.reported_at
-    and @correction is some(last)
-    and last.by == by.name
-    and last.at == now
-    and last.reported == was.reported()
-    and every person: Person {
-      is_other = person.id != by.id
-      if is_other or person == by {
-        is_unseen(@seen_by().lot, person)
-            == (is_unseen(was.seen_by().lot, person) or (is_other and correction.lot is not none))
-          and is_unseen(@seen_by().rebake, person)
-            == (is_unseen(was.seen_by().rebake, person)
-              or (is_other and correction.rebake is not none))
-      }
-    }
-}
-
-fn is_news_to(by: Person, seen_by: List<Witness>?) -> Bool {
-  seen_by is some(witnesses) and not witnesses.any(witness => witness.stands_for(by))
+  (outcome, seen_by) = (correction.applied_to(@outcome), @seen_by())
+  if seen_by.would_undo_unseen(by, @outcome, outcome) { return none }
+  @corrected(by, outcome, now, seen_by.after_correction_of_several(by, correction))
 }
 
 fn SlotRecord.corrected(
@@ -224,7 +134,7 @@ fn SlotRecord.corrected(
   by: Person,
   outcome: Outcome,
   now: Moment,
-  seen_by: SeenBy,
+  take seen_by: SeenBy,
 ) -> SlotRecord {
   last = LastCorrection { by: by.name, at: now, reported: @reported(), seen_by }
   SlotRecord { ..self, outcome, version: @version + 1, correction: last }
