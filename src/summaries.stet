@@ -52,35 +52,23 @@ pub spec fn Summary.is_of(self, state: State) -> Bool {
 }
 
 spec fn Summary.adds_up(self, records: SpecMap<SlotId, SlotRecord>) -> Bool {
-  @loaded == total(records, outcome => outcome.loaded)
-    and @good == total(records, outcome => outcome.good)
-    and @scrap == total(records, outcome => outcome.scrap)
-    and @rework == total(records, outcome => outcome.rework)
+  @loaded == total(records, :loaded)
+    and @good == total(records, :good)
+    and @scrap == total(records, :scrap)
+    and @rework == total(records, :rework)
     and @slots == records.size()
     and @runs == runs_of(records).size()
     and is_yield(@yield_bp, @good, @loaded)
-    and @started == total(records, outcome => started_in(outcome))
-    and @rebaked == total(records, outcome => rebaked_in(outcome))
+    and @started == total(records, :started)
+    and @rebaked == total(records, :rebaked)
     and @waiting == max(@rework - @rebaked, 0)
     and @unmatched == max(@rebaked - @rework, 0)
-    and is_yield(@first_pass_bp, total(records, outcome => first_pass_in(outcome)), @started)
+    and is_yield(@first_pass_bp, total(records, :first_pass_good), @started)
     and if @unmatched > 0 { @final_bp is none } else { is_yield(@final_bp, @good, @started) }
 }
 
 spec fn is_yield(shown: BasisPoints?, good: Int, whole: Int) -> Bool {
   if whole == 0 { shown is none } else { shown is some(points) and points == good * 10_000 / whole }
-}
-
-spec fn started_in(outcome: Outcome) -> Int {
-  if outcome.rebake { 0 } else { outcome.loaded }
-}
-
-spec fn rebaked_in(outcome: Outcome) -> Int {
-  if outcome.rebake { outcome.loaded } else { 0 }
-}
-
-spec fn first_pass_in(outcome: Outcome) -> Int {
-  if outcome.rebake { 0 } else { outcome.good }
 }
 
 // However often a part is baked, it can't make its lot look larger, or better than perfect, and
@@ -186,55 +174,7 @@ fn summarize(state: State, lot: Str, revision: Int, now: Moment) -> Summary {
   claim result.adds_up(state.records_of(lot))
   claim result.counts_parts_once()
 
-  // The records in those totals are all of the lot's, and no others.
-  claim every id: SlotId { state.records_of(lot).get(id) == state.record_in(lot, id) }
-
-  // What has been added so far, and the records that are left, make up the whole.
-  spec var left = state.records_of(lot)
-  var totals = Totals {}, runs = Set<(Text, Text)>(), slots = 0
-  for row in state.slots.all_with_key(it => it.lot, lot) {
-    invariant every id: SlotId { left.get(id) == _rest.rows_left().get(id) }
-    invariant totals.loaded + total(left, outcome => outcome.loaded)
-      == total(state.records_of(lot), outcome => outcome.loaded)
-    invariant totals.good + total(left, outcome => outcome.good)
-      == total(state.records_of(lot), outcome => outcome.good)
-    invariant totals.scrap + total(left, outcome => outcome.scrap)
-      == total(state.records_of(lot), outcome => outcome.scrap)
-    invariant totals.rework + total(left, outcome => outcome.rework)
-      == total(state.records_of(lot), outcome => outcome.rework)
-    invariant totals.started + total(left, outcome => started_in(outcome))
-      == total(state.records_of(lot), outcome => started_in(outcome))
-    invariant totals.loaded - totals.started + total(left, outcome => rebaked_in(outcome))
-      == total(state.records_of(lot), outcome => rebaked_in(outcome))
-    invariant totals.first_pass_good + total(left, outcome => first_pass_in(outcome))
-      == total(state.records_of(lot), outcome => first_pass_in(outcome))
-    invariant slots + left.size() == state.records_of(lot).size()
-    invariant every id: SlotId {
-      if state.records_of(lot).has(id) and not left.has(id) { runs.has((id.0, id.1)) }
-    }
-
-    invariant every run in runs { runs_of(state.records_of(lot)).has(run) }
-
-    proof taking_one(left, row.key(), outcome => outcome.loaded)
-    proof taking_one(left, row.key(), outcome => outcome.good)
-    proof taking_one(left, row.key(), outcome => outcome.scrap)
-    proof taking_one(left, row.key(), outcome => outcome.rework)
-    proof taking_one(left, row.key(), outcome => started_in(outcome))
-    proof taking_one(left, row.key(), outcome => rebaked_in(outcome))
-    proof taking_one(left, row.key(), outcome => first_pass_in(outcome))
-    spec left = left.without(row.key())
-    totals = totals.plus(row.value().outcome)
-    (oven, run, _) = row.key()
-    runs.add((oven, run))
-    slots += 1
-  }
-
-  prove left.size() == 0
-  prove totals.started == total(state.records_of(lot), outcome => started_in(outcome))
-  prove totals.first_pass_good == total(state.records_of(lot), outcome => first_pass_in(outcome))
-  prove totals.loaded - totals.started
-    == total(state.records_of(lot), outcome => rebaked_in(outcome))
-  prove runs.size == runs_of(state.records_of(lot)).size()
+  Tally { totals, runs, slots } = tally(state, lot)
   Totals { loaded, good, scrap, rework, started, .. } = totals
   Summary {
     lot,
@@ -243,7 +183,7 @@ fn summarize(state: State, lot: Str, revision: Int, now: Moment) -> Summary {
     good,
     scrap,
     rework,
-    runs: runs.size,
+    runs,
     slots,
     started,
     rebaked: totals.rebaked(),
@@ -256,11 +196,31 @@ fn summarize(state: State, lot: Str, revision: Int, now: Moment) -> Summary {
   }
 }
 
-// The oven and the run of each record, with none listed twice.
-spec fn runs_of(records: SpecMap<SlotId, SlotRecord>) -> SpecSet<(Text, Text)> {
-  SpecSet.of(records.keys().map(id => (id.0, id.1)))
-}
+data Tally { totals: Totals, runs: Int, slots: Int }
 
-spec fn total(records: SpecMap<SlotId, SlotRecord>, count: pure fn(Outcome) -> Int) -> Int {
-  records.entry_list().sum(entry => count(entry.value.outcome))
+fn tally(state: State, lot: Str) -> Tally {
+  spec records = state.records_of(lot)
+  claim every sum: Sum { held_in(result.totals, sum) == total(records, sum) }
+  claim result.runs == runs_of(records).size() and result.slots == records.size()
+
+  // The records in those totals are all of the lot's, and no others.
+  claim every id: SlotId { records.get(id) == state.record_in(lot, id) }
+
+  spec var left = records
+  var totals = Totals {}, runs = Set<(Text, Text)>(), slots = 0
+  for row in state.slots.all_with_key(it => it.lot, lot) {
+    invariant every id: SlotId { left.get(id) == _rest.rows_left().get(id) }
+    invariant is_tally_so_far(totals, runs, slots, records, left)
+
+    proof taking_one(left, row.key())
+    spec left = left.without(row.key())
+
+    totals = totals.plus(row.value().outcome)
+    (oven, run, _) = row.key()
+    runs.add((oven, run))
+    slots += 1
+  }
+
+  prove left.size() == 0
+  Tally { totals, runs: runs.size, slots }
 }
