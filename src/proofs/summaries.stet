@@ -94,11 +94,7 @@ proof fn same_totals(a: SpecMap<SlotId, SlotRecord>, b: SpecMap<SlotId, SlotReco
   claim every sum: Sum { total(a, sum) == total(b, sum) }
   decreases a.size()
 
-  if a.keys().first() is some(id) {
-    taking_one(a, id)
-    taking_one(b, id)
-    same_totals(a.without(id), b.without(id))
-  }
+  if a.keys().first() is some(id) { same_totals(a.without(id), b.without(id)) }
 }
 
 proof fn same_runs(a: SpecMap<SlotId, SlotRecord>, b: SpecMap<SlotId, SlotRecord>) {
