@@ -79,7 +79,10 @@ fn correct_several(
     by = access.inspector(tx)
     if correction.lot is some(lot) and not state.lots.has(lot) { names.check_new("lot", lot) }
     corrected = state.correct_several(by, oven, run, numbers, correction, tx.now)
-    slots = List.filled_by(numbers.size, i => slot_view((oven, run, numbers[i]), corrected[i]))
+
+    // Each record is freed as its view is made, since the longest request has over 23,000.
+    var slots = List<SlotView>()
+    for i, record in take corrected { slots.push(slot_view((oven, run, numbers[i]), record)) }
     http.json_of(200, CorrectSeveralReply { slots })
   })
 }
