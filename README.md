@@ -1,84 +1,67 @@
 # Oven Lot Yield Board
 
-An HTTP service that shows each lot's yield across many oven runs. Oven controllers post slot records
-with their own keys, inspectors correct them, and a wall board at `/` updates live. Each lot's summary
-is cached until one of that lot's records is added or corrected.
+This is an HTTP service for a plant that bakes parts in batch ovens. It shows how many of each lot's parts
+are coming out good, on a wall board that updates live. Each oven's controller reports what it has baked,
+and inspectors correct those reports later.
 
-## Running it
+- A **lot** is a group of parts that the plant follows under one name, such as `L-7`. It may be split across
+  many ovens and runs.
+- A **run** is one bake in one oven.
+- A **slot** is a numbered place in a run, which holds parts of one lot. Its **record** says how many were
+  loaded, and how many came out good, were scrapped or were sent to **rework**, to be baked again.
+- A **rebake** is a slot that holds such rework.
+- A lot's **yield** is the share of its parts that are good. It's given in **basis points**, which are
+  hundredths of a percent, rounded down. So 10000 is 100%, and 2 good parts of 3 are 6666.
+- A lot's **summary** has its totals and yields. It's cached until one of the lot's records is added or corrected.
+
+## Try it
+
+Build the server, and start it with a name and a password for its first admin:
 
     stet build
     ADMIN_NAME=admin ADMIN_PASSWORD='a long password' tmp/main
 
-It listens on `HOST` (127.0.0.1) and `PORT` (8080), and saves its data in the folder `DATA` (data).
-To serve a plant, put it behind a TLS proxy, and set `HOSTS` to its name and `STET_BEHIND_PROXY=https`.
-Records are also held in memory, where a million with short names took about 110 MB.
-
-`ADMIN_PASSWORD` is read only when that admin is first added, so change it later by `POST /password`.
-While it's still set, each later start logs that it isn't applied.
-
-After each change, a lot's summary is worked out from all of its records. With 40 boards open and one
-lot changing all the time, the slowest read took 0.2 s when that lot had 120,000 records, and 3.5 s at
-480,000. At 2.4 million, some took over the 10 seconds after which a board hides its figures.
-
-Open http://127.0.0.1:8080/, and watch it as you give an oven a key, report a run and correct it:
+Open the wall board at http://127.0.0.1:8080/, and run the rest in a second terminal. It needs Python 3,
+and curl 7.82 or later. First log in, and give the oven `north` a key for its controller:
 
     url=127.0.0.1:8080
+    send() { curl -s "$@"; echo; }
     field() { python3 -c "import json, sys; print(json.load(sys.stdin)['$1'])"; }
-    admin=$(curl -s $url/login --json '{"name": "admin", "password": "a long password"}' | field token)
-    key=$(curl -s $url/ovens/north/keys --oauth2-bearer $admin --json '{"password": "a long password"}' | field key)
+    admin=$(send $url/login --json '{"name": "admin", "password": "a long password"}' | field token)
+    key=$(send $url/ovens/north/keys --oauth2-bearer $admin --json '{"password": "a long password"}' | field key)
 
-    curl $url/ovens/north/runs/r1/slots --oauth2-bearer $key --json \
+Now report run `r1`, whose slot 1 had 30 parts of lot `L-7`. The lot appears on the wall at once.
+
+    send $url/ovens/north/runs/r1/slots --oauth2-bearer $key --json \
       '{"slots": [{"slot": 1, "lot": "L-7", "loaded": 30, "good": 28, "scrap": 1, "rework": 1}]}'
-    curl -X PUT $url/ovens/north/runs/r1/slots/1 --oauth2-bearer $admin --json \
+    send $url/lots/L-7 | field yield_bp    # 9333
+
+Suppose that an inspector finds 8 more bad parts. An admin may inspect too, so you can correct the record
+yourself. Send the `version` that you saw, which starts at 1, so that you can't overwrite a later one.
+
+    send -X PUT $url/ovens/north/runs/r1/slots/1 --oauth2-bearer $admin --json \
       '{"version": 1, "lot": "L-7", "loaded": 30, "good": 20, "scrap": 9, "rework": 1}'
-    curl $url/lots/L-7    # {"lot":"L-7","yield_bp":6666,"loaded":30,"good":20,…}
+    send $url/lots/L-7 | field yield_bp    # 6666
 
-### Correcting several slots
+The examples below go on in the same terminal.
 
-If a lot's name was mistyped, or a rebake wasn't marked, an inspector can correct many slots of one run
-at once. List their numbers, with `lot`, `rebake` or both:
+## Following rework
 
-    curl $url/ovens/north/runs/c1/slots --oauth2-bearer $key --json '{"slots": [
-      {"slot": 2, "lot": "N-11", "loaded": 40, "good": 36, "scrap": 0, "rework": 4},
-      {"slot": 3, "lot": "N-11", "loaded": 20, "good": 19, "scrap": 1, "rework": 0}]}'
-    curl $url/ovens/north/runs/c1/corrections --oauth2-bearer $admin --json \
-      '{"slots": [2, 3], "lot": "N-1"}'    # {"slots":[{"oven":"north","run":"c1","slot":2,"lot":"N-1",…
+A controller marks a rebake with `"rebake": true`. A slot can't mix new and rebaked parts, so load them in
+separate slots. Here 50 of 100 parts are good at once, and the rest are good after a rebake:
 
-Each record keeps its counts, and gets a new version with the inspector's name. All are saved or none
-are, and a slot that has no record gets the request 404.
-
-- **It won't overwrite a colleague's correction.** If it would change a `lot` or `rebake` that someone
-  else's correction set, it gets 409 `already_corrected`, with the slot's number. Look at that record,
-  and either leave it out or correct it singly, with its `version`. Sending a colleague's value again is
-  accepted, but doesn't count as seeing their correction. Corrected counts are no obstacle, except in
-  [some old records](#following-rework).
-- **Older corrections have less protection.** Earlier releases saved only the names of those who had seen
-  one, and counted anyone who had repeated its value. So such an inspector, or a new account with one of
-  those names, can still overwrite it unseen. Whatever a correction sets from this release on is protected
-  in full, even in an old record, and a new account is always someone new.
-- Each correction now saves which accounts have seen it, so once any record has been corrected, an earlier
-  release won't start on the data.
-
-The longest request, of over 23,000 slots, took about 2 s, and other writes wait for it.
-
-### Following rework
-
-A slot with `"rebake": true` holds its lot's rework, being baked again. A slot can't mix new and rebaked
-parts, so load them in separate slots. Here 50 of 100 parts are good at once, and the rest after a rebake:
-
-    curl $url/ovens/north/runs/b1/slots --oauth2-bearer $key --json \
+    send $url/ovens/north/runs/b1/slots --oauth2-bearer $key --json \
       '{"slots": [{"slot": 1, "lot": "M-1", "loaded": 100, "good": 50, "scrap": 0, "rework": 50}]}'
-    curl "$url/lots?show=rework"    # M-1 has "waiting":50 and "final_bp":5000
+    send $url/lots/M-1 | field waiting     # 50
 
-    curl $url/ovens/north/runs/b2/slots --oauth2-bearer $key --json \
+    send $url/ovens/north/runs/b2/slots --oauth2-bearer $key --json \
       '{"slots": [{"slot": 1, "lot": "M-1", "loaded": 50, "good": 50, "scrap": 0, "rework": 0, "rebake": true}]}'
-    curl $url/lots/M-1              # "started":100, "waiting":0, "first_pass_bp":5000, "final_bp":10000
-    curl "$url/lots?show=rework"    # M-1 has left the list
+    send $url/lots/M-1 | field final_bp    # 10000
 
 | A summary's | Is |
 |-|-|
 | `loaded`, `good`, `scrap`, `rework` | The sums over all the lot's records, rebakes included |
-| `yield_bp` | `good` over `loaded`, so 6666 for M-1 |
+| `yield_bp` | `good` over `loaded`, so 6666 for M-1. Null if `loaded` is 0 |
 | `started` | The parts loaded in records that aren't rebakes |
 | `rebaked` | The parts loaded in rebakes |
 | `waiting` | `rework` minus `rebaked`, or 0 if that's negative |
@@ -86,61 +69,31 @@ parts, so load them in separate slots. Here 50 of 100 parts are good at once, an
 | `first_pass_bp` | The good parts of records that aren't rebakes, over `started`. Null if `started` is 0 |
 | `final_bp` | `good` over `started`. Null if `started` is 0, or while `unmatched` is above 0 |
 
-Open http://127.0.0.1:8080/?show=rework for a wall of just the lots with waiting or unmatched parts.
+The wall shows the first-pass and final yields. Open http://127.0.0.1:8080/?show=rework for a wall of just
+the lots with waiting or unmatched parts.
 
-- **Old rework shows as waiting until an inspector marks its rebakes,** by correcting those records
-  with `"rebake": true`, which takes [one request for each run](#correcting-several-slots). A correction
-  may also clear the mark, and keeps it if it leaves `rebake` out.
-- **That request can get 409 `already_corrected` for an old record whose counts alone were corrected.** If a
-  record was corrected more than once before several slots could be, the saved data can't tell what changed,
-  so its last inspector is taken to have set both `lot` and `rebake`. Correct the slot that the 409 names
-  singly, with its `version`, its lot and counts as they are, and `"rebake": true`. Then send the run's
-  request again.
-- **Rework that's thrown away is corrected to scrap,** in the record that sent it to rework. Until then
-  it shows as waiting.
-- Once a rebake has been saved, a release from before there were rebakes won't start on the data.
+A correction may set or clear `rebake`, and keeps it as it is if it leaves it out. If rework is thrown away,
+correct it to scrap in the record that sent it to rework. Until then it shows as waiting.
 
-With 400,000 records in 1,000 lots, a page of rework took under 0.01 s to find two lots, and 0.1 s to
-show 500 that weren't cached. It looks at each lot that it passes over, so with 400,000 lots it took 0.2 s.
+## Correcting several slots
 
-### When the disk or memory fills
+If a lot's name was mistyped, or a rebake wasn't marked, an inspector can correct many slots of one run
+at once. List their numbers, with `lot`, `rebake` or both. Here `N-11` should have been `N-1`:
 
-Reports and corrections then get 507, or with memory full sometimes 503 or 500. They also get 503 if the
-disk fails, or the data folder is replaced under the running server. From the first such refusal, `/healthz`
-gets 503, and every wall says above its figures that reports aren't being saved. An open wall shows that
-within 15 seconds. Reads are still served, and reports and corrections are still tried.
+    send $url/ovens/north/runs/c1/slots --oauth2-bearer $key --json '{"slots": [
+      {"slot": 2, "lot": "N-11", "loaded": 40, "good": 36, "scrap": 0, "rework": 4},
+      {"slot": 3, "lot": "N-11", "loaded": 20, "good": 19, "scrap": 1, "rework": 0}]}'
+    send $url/ovens/north/runs/c1/corrections --oauth2-bearer $admin --json '{"slots": [2, 3], "lot": "N-1"}'
+    send $url/lots/N-1 | field started     # 60
 
-1. Find the cause in the server's log. Records can't be deleted, so it needs more room:
-   - **The disk:** free some space or enlarge it, and leave the files in `DATA` alone. It needs no restart.
-   - **Memory:** restart with a higher `STET_MEMORY`, such as `2G`. Without that setting the limit is the
-     container's or the machine's. Saving stops at about three quarters of it, so aim to stay under half.
-   - **A replaced folder:** stop the server, put the right folder at `DATA`, and start it.
-2. Have the controllers send their refused reports again, which is safe, and inspectors their corrections.
-3. The 503 and the warning end when a report or a correction is next saved. A retry that adds nothing doesn't
-   count. A restart ends them too, even if nothing was put right, until the next refusal.
+Each record keeps its counts, and gets a new version with the inspector's name. All are saved or none
+are, and a slot that has no record gets the request 404.
 
-- **A proxy mustn't hold back requests because of that 503.** It would take the walls down, and keep out the
-  report that would end it. Use `/healthz` to alert someone, and not to route requests or restart the server.
-- **With memory nearly full, a very large lot can fail the wall.** At `STET_MEMORY=128M`, a lot of 805,000
-  records made `/`, `/lots` and its own summary get 500, even after a restart, until the limit was raised.
-
-### Replacing an admin
-
-1. Restart with a new `ADMIN_PASSWORD`, and an `ADMIN_NAME` that no admin or inspector has ever had.
-2. Log in as the new admin, find the old one's `id` in `GET /inspectors`, and remove them by
-   `DELETE /inspectors/:id`. Their password and tokens stop working at once, and for good.
-3. Look over `GET /inspectors` and `GET /ovens`. The inspectors and oven keys that the old admin added
-   go on working, so that no run is lost, but the old admin may know those passwords and keys. Remove
-   any that you don't recognize, and replace any that they may have kept.
-
-An admin can remove any admin who was added before them, but not a later one, or themselves.
-
-### Setting up a controller
-
-Put the date and time in each run's name, as in `2027-01-07T0930`, and don't rely on a counter that can
-be reset. An oven must never use a run's name again, because the server takes it for the earlier run. A
-slot with different counts then gets the whole report refused with 409, and one with the same lot and
-counts is taken as a retry, and is never counted.
+**It won't overwrite a colleague's correction.** If it would change a `lot` or `rebake` that someone else's
+correction set, it gets 409 `already_corrected`, with the slot's number. Look at that record, and either
+leave it out or correct it singly, with its `version`. Sending a colleague's value again is accepted, but
+doesn't count as seeing their correction. Corrected counts are no obstacle. Corrections that an earlier
+release saved have [some limits](#upgrading).
 
 ## Routes
 
@@ -165,7 +118,104 @@ The board and each list but `/ovens` take `limit` (50, and up to 500) and `from`
 page's `next`. An error looks like `{"error": "stale_version", "message": "…"}`. A new name that's refused
 gets 400, with a `field` that says where it is, such as `run`, or `slots[2].lot` for a report's third slot.
 
+## Running it in a plant
+
+The server listens on `HOST` (127.0.0.1) and `PORT` (8080), and saves its data in the folder `DATA` (data).
+To serve a plant, put it behind a TLS proxy, and set `HOSTS` to its name and `STET_BEHIND_PROXY=https`.
+Anyone who can reach it can see the wall and every lot's summary.
+
+### Setting up a controller
+
+Give each oven its own key, as in the first example. Check the oven's name first, because its first key adds
+it. A mistyped oven stays in `GET /ovens` for good, even once its keys are revoked.
+
+Put the date and time in each run's name, as in `2027-01-07T0930`, and don't rely on a counter that can
+be reset. An oven must never use a run's name again, because the server takes it for the earlier run. A
+slot with different counts then gets the whole report refused with 409, and one with the same lot and
+counts is taken as a retry, and is never counted.
+
+### Replacing an admin
+
+Admins come only from `ADMIN_NAME` and `ADMIN_PASSWORD`. The password is read only when that admin is first
+added, so change it later by `POST /password`. While it's still set, each later start logs a line which says
+that it isn't applied, and how to replace an admin.
+
+1. Restart with a new `ADMIN_PASSWORD`, and an `ADMIN_NAME` that no admin or inspector has ever had.
+2. Log in as the new admin, and find the old one's `id` in `GET /inspectors`, where an admin has a `role`
+   above 0. Remove them by `DELETE /inspectors/:id`. Their password and tokens stop working at once, and
+   for good, even if the settings name them again.
+3. Look over `GET /inspectors` and `GET /ovens`. The inspectors and oven keys that the old admin added
+   go on working, so that no run is lost, but the old admin may know those passwords and keys. Remove
+   any that you don't recognize, and replace any that they may have kept.
+
+An admin can remove any admin who was added before them. Trying to remove a later one, or themselves, gets 403.
+
+### When the disk or memory fills
+
+Reports and corrections then get 507, or with memory full sometimes 503 or 500. They also get 503 if the
+disk fails, or the data folder is replaced under the running server. From the first such refusal, `/healthz`
+gets 503, and every wall says above its figures that reports aren't being saved. An open wall shows that
+within 15 seconds. Reads are still served, and reports and corrections are still tried.
+
+1. Find the cause in the server's log. Records can't be deleted, so it needs more room:
+   - **The disk:** free some space or enlarge it, and leave the files in `DATA` alone. It needs no restart.
+   - **Memory:** restart with a higher `STET_MEMORY`, such as `2G`. Without that setting the limit is the
+     container's or the machine's. Saving stops at about three quarters of it, so aim to stay under half.
+   - **A replaced folder:** stop the server, put the right folder at `DATA`, and start it.
+2. Have the controllers send their refused reports again, which is safe, and inspectors their corrections.
+3. The 503 and the warning end when a report or a correction is next saved. A retry that adds nothing doesn't
+   count. A restart ends them too, even if nothing was put right, until the next refusal.
+
+- **A proxy mustn't hold back requests because of that 503.** It would take the walls down, and keep out the
+  report that would end it. Use `/healthz` to alert someone, and not to route requests or restart the server.
+- **With memory nearly full, a very large lot can fail the wall.** At `STET_MEMORY=128M`, a lot of 805,000
+  records made `/`, `/lots` and its own summary get 500, even after a restart, until the limit was raised.
+
+### Size and speed
+
+- Records are held in memory as well as on disk. A million with short names took about 110 MB.
+- After each change, a lot's summary is worked out from all of its records. With 40 boards open and one lot
+  changing all the time, the slowest read took 0.2 s when that lot had 120,000 records, and 3.5 s at 480,000.
+  At 2.4 million, some took over the 10 seconds after which a board hides its figures.
+- With 400,000 records in 1,000 lots, a page of rework took under 0.01 s to find two lots, and 0.1 s to show
+  500 that weren't cached. It looks at each lot that it passes over, so with 400,000 lots it took 0.2 s.
+- The longest correction, of over 23,000 slots, took about 2 s, and other writes wait for it.
+
+## Upgrading
+
+This release opens the data of every earlier one. If you're starting with no data, skip this section.
+
+**You may not be able to go back.** Once a rebake has been saved, a release from before there were rebakes
+won't start on the data. Once any record has been corrected, nor will one from before corrections saved
+which accounts had seen them.
+
+**Old rework shows as waiting until an inspector marks its rebakes,** since records from before there were
+rebakes are read as not being rebakes. Correct those records with `"rebake": true`, which takes
+[one request for each run](#correcting-several-slots).
+
+**That request can get 409 `already_corrected` for an old record whose counts alone were corrected.** Before
+several slots could be corrected at once, nothing was saved about who had set what. So the last inspector to
+correct such a record is taken to have set whatever differs from its report. If it was corrected more than
+once, they're taken to have set both `lot` and `rebake`. Correct the slot that the 409 names singly, with its
+`version`, its lot and counts as they are, and `"rebake": true`. Then send the run's request again.
+
+**Older corrections have less protection.** Earlier releases saved only the names of those who had seen one,
+and counted anyone who had repeated its value. So such an inspector, or a new account with one of those
+names, can still overwrite it unseen. Whatever a correction sets from now on is protected in full, even in
+an old record.
+
+**Old names go on working, but some lots can't be asked for by name.** The first release took names that are
+now refused, such as `27/../A`. That lot is still on the board, but asking for its summary or its records gets
+400 `odd_path`. An inspector can move them to another lot only by knowing their runs.
+
+**Admins from before there was an order can't remove one another.** They count as earlier than all others,
+so [a new admin](#replacing-an-admin) can remove any of them.
+
 ## What's proved, and what isn't
+
+Stet's compiler proves some of the program's rules for every input, and the rest are checked as it runs or
+only tested. `stet prove` checks the proofs, and `stet test --scripts` runs the tests. NOTES.md lists the
+rules, and AGENTS.md says where things are in the code.
 
 **Proved about a lot's figures:**
 - Its loaded, good, scrap and rework are the sums over its own records, and its slots and runs count them.
@@ -213,35 +263,35 @@ gets 400, with a `field` that says where it is, such as `run`, or `slots[2].lot`
 
 **Checked at run time:**
 - Good, scrap and rework never exceed loaded, wherever a record is read from a request or built.
-- Each caller's key, session and role, that only an admin adds an oven, and that an account is removed
-  only by someone with a higher role.
-- That a new name has nothing unseen at either end, and fits in a path, whichever route brings it in.
-- That a summary from the cache is for the lot that was asked for, and its current `revision`.
+- Each caller has the key, session or role that the route needs. Only an admin adds an oven, and an account
+  is removed only by someone with a higher role.
+- A new name has nothing unseen at either end, and fits in a path, whichever route brings it in.
+- A summary from the cache is for the lot that was asked for, and its current `revision`.
 
 **Only tested:**
-- That valid requests are accepted and others get the right refusal, that every lot is listed, and that
-  a summary is kept until its lot changes. src/model.tests sends reports, retries and corrections,
-  replaces an inspector and restarts, and after each compares the summaries, wall page, records and events
-  with a plain model.
-- That a read after a commit never gets an earlier summary, from end to end, by racing reads with writes.
-- That `show=rework` lists just the lots with waiting or unmatched parts, and never includes or omits one
-  for its earlier figures. That's compared with the model, raced, and run on a year's records.
-- That a correction of several slots is saved whole or not at all, and that no list shows it half done,
-  through races and crashes. Also its reply.
-- That records from before there were rebakes are read as not being rebakes, and who is taken to have
-  seen an older record's corrections.
-- That acknowledged changes survive crashes, power cuts and a full disk.
-- That `/healthz` and the wall say so while reports can't be saved, and only then. That's tried with each
-  kind of write on a full or broken disk, and in the built server with memory full or its folder replaced.
-- Who may use each route, and paging.
-- That an admin can remove just those added before them, through restarts and on older data, and that a
-  removed admin's password and tokens never work again, through races, crashes and power cuts.
-- That every new lot can be asked for by its name, and that names in older data go on working.
-- That a refusal points out the name at fault, and that a refused request saves nothing.
-- That passwords, keys and tokens aren't logged or saved, and that no reply tells a visitor or another
-  oven who corrected a record, or more of how a lot's totals are split among its slots than its summary says.
-- That an open board follows each change, never goes back, reconnects, and hides its figures when it
-  can't read them. test/open_board.py runs src/wall.js against the built server, with a small
-  interpreter and a fake tab of this project's own.
+- Valid requests are accepted and others get the right refusal, every lot is listed, and a summary is kept
+  until its lot changes. src/model.tests sends reports, retries and corrections, replaces an inspector and
+  restarts, and after each compares the summaries, wall page, records and events with a plain model.
+- From end to end, a read after a commit never gets an earlier summary. The tests race reads with writes.
+- `show=rework` lists just the lots with waiting or unmatched parts, and never includes or omits one for its
+  earlier figures. That's compared with the model, raced, and run on a year's records.
+- A correction of several slots gets the right reply and is saved whole or not at all, and no list shows it
+  half done, through races and crashes.
+- In older data, records from before there were rebakes aren't rebakes, the right inspectors are taken to have
+  seen each correction, names go on working, and a new admin can remove the old ones.
+- Acknowledged changes survive crashes, power cuts and a full disk.
+- `/healthz` and the wall say so while reports can't be saved, and only then. That's tried with each kind of
+  write on a full or broken disk, and in the built server with memory full or its folder replaced.
+- Each route refuses those who may not use it, and each list can be read in pages.
+- An admin can remove just those added before them, through restarts. A removed admin's password and tokens
+  never work again, through races, crashes and power cuts.
+- Every new lot can be asked for by its name.
+- A refusal points out the name at fault, and a refused request saves nothing.
+- Passwords, keys and tokens aren't logged or saved. No reply tells a visitor or another oven who corrected
+  a record, or more of how a lot's totals are split among its slots than its summary says.
+- An open board follows each change, never goes back, reconnects, and hides its figures when it can't read
+  them. test/open_board.py runs src/wall.js against the built server, with a small interpreter and a fake
+  tab of this project's own.
 
-**Not tested:** the page in a real browser, and its look.
+**Not tested:** nobody has tried the page in a real browser, or checked how it looks. No test goes back to an
+earlier release, or asks for an old lot such as `27/../A`.
