@@ -13,9 +13,9 @@ RUN = f"/ovens/{OVEN}/runs/{'r' * 100}"
 LOT = "N" * 100
 
 
-def correct(status=200, pad_to=MAX_BODY, slots=range(SLOTS), **labels):
-    with timed(f"{status} for {' and '.join(labels)}"):
-        return call("POST", f"{RUN}/corrections", {"slots": list(slots), **labels}, server.admin, status, pad_to)
+def correct(status=200, pad_to=MAX_BODY, slots=range(SLOTS), **values):
+    with timed(f"{status} for {' and '.join(values)}"):
+        return call("POST", f"{RUN}/corrections", {"slots": list(slots), **values}, server.admin, status, pad_to)
 
 
 with running_server() as server:
