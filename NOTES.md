@@ -63,13 +63,13 @@ These are the ones that neither SPEC.md nor README.md gives.
 - A correction of several slots may change a `lot` or `rebake` only if its sender has seen every correction
   that set it. A single correction sets what it changes, and one of several slots sets what it gives, even if
   that's the same value. An inspector has seen their own corrections, and all that came before they last
-  corrected that record singly. So once someone repeats a colleague's value, neither can change it with
-  several slots until they've corrected the record singly. A new account has seen nothing, even if it has an
-  old name, as when an inspector who forgot their password is removed and added again.
+  corrected that record singly. So once someone repeats a colleague's value without having seen it, neither
+  can change it with several slots until they've corrected the record singly. A new account has seen nothing,
+  even if it has an old name, as when an inspector who forgot their password is removed and added again.
 - In a correction of several slots, a null `lot`, a count, a `version` or a number that no slot could have
   gets 400. A missing record's 404 comes before a 409, and each names the lowest such slot.
-- A correction that changes nothing, or is sent again, still gives each record a new version, and its lot a
-  new summary.
+- A correction that changes nothing still gives each record a new version, and its lot a new summary. So does
+  sending a correction of several slots again.
 - To void a record, correct its counts to 0. It still counts in its lot's `slots` and `runs`.
 - A record shows what the controller first reported, and who corrected it last and when, even after
   that inspector or admin is removed. Corrections in between aren't kept.
